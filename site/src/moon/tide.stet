@@ -1,0 +1,66 @@
+// The planet pulls the moon into a slight egg, and the shell stretches as that bulge swells, rocks
+// and moves. Everything is measured from the shell, so when that drifts east, the bulge goes west.
+import math { tau }
+import random
+import ./recipe { Age, Recipe }
+import ./sphere { Chart, Vector, point_at }
+
+// Ice breaks if it's stretched by more than this many parts per million.
+pub const ice_strength = 40.0
+
+// The shell tips as it turns, so the bulge strays this many degrees from the equator.
+const polar_wander = 24.0
+
+// `height` is the stretch at the two ends of the axis. It's negative for a bulge that's sinking.
+pub data Bulge { axis: Vector, height: F64 }
+
+pub data Tide { bulges: List<Bulge> }
+
+// The greatest stretch at a place, in parts per million, and its direction along the ground.
+pub data Stretch { amount: F64, direction: Vector }
+
+// Where on the shell the planet is overhead.
+pub fn under_planet(recipe: Recipe, age: Int) -> Vector {
+  turned = F64(recipe.drift) * F64(age)
+  point_at(polar_wander * (turned * 0.7).to_radians().sin(), -turned)
+}
+
+// Each age catches the moon at one point of its orbit, which sets how much of the tide is swelling
+// and how much is rocking. To that is added the strain of moving the bulge since the age before.
+pub fn Tide.during(recipe: Recipe, age: Age) -> Tide {
+  var rng = random.stream(recipe.seed, age)
+  orbit = tau * rng.float()
+  strain = F64(recipe.strain)
+  (swelling, rocking) = (strain * orbit.cos(), 0.6 * strain * orbit.sin())
+  axis = under_planet(recipe, age)
+  east = Chart.upright(axis).x_axis
+  Tide {
+    bulges: [
+      Bulge { axis, height: swelling + strain },
+      Bulge { axis: under_planet(recipe, age - 1), height: -strain },
+      Bulge { axis: (axis + east).normalize_or_zero(), height: rocking },
+      Bulge { axis: (axis - east).normalize_or_zero(), height: -rocking },
+    ],
+  }
+}
+
+// Adds up each bulge's strain by Vening Meinesz's formulas for a thin shell, and takes the larger
+// of the sum's two principal strains.
+pub fn Tide.stretch_at(self, point: Vector) -> Stretch {
+  chart = Chart.upright(point)
+  var eastward = 0.0, northward = 0.0, shear = 0.0
+  for bulge in @bulges {
+    (x, y, up) = (bulge.axis.dot(chart.x_axis), bulge.axis.dot(chart.y_axis), bulge.axis.dot(point))
+    all_round = 2.25 * up * up - 1.25
+    eastward += bulge.height * (all_round + 1.5 * x * x)
+    northward += bulge.height * (all_round + 1.5 * y * y)
+    shear += bulge.height * 1.5 * x * y
+  }
+
+  lean = (eastward - northward) / 2.0
+  angle = shear.atan2(lean) / 2.0
+  Stretch {
+    amount: (eastward + northward) / 2.0 + (lean * lean + shear * shear).sqrt(),
+    direction: chart.x_axis * angle.cos() + chart.y_axis * angle.sin(),
+  }
+}
