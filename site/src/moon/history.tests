@@ -20,9 +20,9 @@ test "each age has as many impacts as were asked for" (recipe: Recipe) {
   expect craters.size == 24 * recipe.impacts
 }
 
-test "a weak tide cracks nothing, and a stronger one cracks more" {
-  expect cracks_of(Recipe { strain: 10, drift: 40 }).is_empty()
-  expect 0 < cracks_of(Recipe { strain: 35 }).size < cracks_of(Recipe { strain: 80 }).size
+test "a tide no stronger than the ice cracks nothing, and a stronger one cracks more" {
+  expect cracks_of(Recipe { strain: 40, drift: 40 }).is_empty()
+  expect 0 < cracks_of(Recipe { strain: 45 }).size < cracks_of(Recipe { strain: 80 }).size
 }
 
 test "the rate of impacts leaves the cracks alone, and the tide leaves the craters alone" {

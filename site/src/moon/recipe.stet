@@ -7,7 +7,7 @@ pub type Age = Int where 0 <= it <= last_age
 
 pub type Seed = Int where 0 <= it <= 999_999
 
-// How far the tide stretches the ice right under the planet, in parts per million.
+// The most that the tide stretches the ice, in parts per million.
 pub type Strain = Int where 0 <= it <= 100
 
 // How many impacts there are in each age.
@@ -16,4 +16,4 @@ pub type Impacts = Int where 0 <= it <= 12
 // How far the shell turns in each age, in degrees.
 pub type Drift = Int where 0 <= it <= 40
 
-pub data Recipe { seed: Seed = 7, strain: Strain = 55, impacts: Impacts = 4, drift: Drift = 16 }
+pub data Recipe { seed: Seed = 7, strain: Strain = 65, impacts: Impacts = 4, drift: Drift = 16 }

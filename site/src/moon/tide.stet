@@ -14,7 +14,8 @@ const polar_wander = 24.0
 // `height` is the stretch at the two ends of the axis. It's negative for a bulge that's sinking.
 pub data Bulge { axis: Vector, height: F64 }
 
-pub data Tide { bulges: List<Bulge> }
+// No ice is stretched by more than `peak`.
+pub data Tide { bulges: List<Bulge>, peak: F64 = F64.max_value() }
 
 // The greatest stretch at a place, in parts per million, and its direction along the ground.
 pub data Stretch { amount: F64, direction: Vector }
@@ -25,23 +26,41 @@ pub fn under_planet(recipe: Recipe, age: Int) -> Vector {
   point_at(polar_wander * (turned * 0.7).to_radians().sin(), -turned)
 }
 
-// Each age catches the moon at one point of its orbit, which sets how much of the tide is swelling
-// and how much is rocking. To that is added the strain of moving the bulge since the age before.
+// The orbit grows more and less oval, so some ages have the recipe's whole strain, and others less.
 pub fn Tide.during(recipe: Recipe, age: Age) -> Tide {
   var rng = random.stream(recipe.seed, age)
-  orbit = tau * rng.float()
-  strain = F64(recipe.strain)
-  (swelling, rocking) = (strain * orbit.cos(), 0.6 * strain * orbit.sin())
+  pattern = Tide { bulges: bulges_at(recipe, age, orbit: tau * rng.float()) }
+  peak = min(F64(recipe.strain) * (0.78 + 0.3 * rng.float()), F64(recipe.strain))
+  scale = peak / pattern.find_peak()
+  Tide {
+    bulges: pattern.bulges.map(bulge => Bulge { ..bulge, height: bulge.height * scale }),
+    peak,
+  }
+}
+
+// Each age catches the moon at one point of its orbit, which sets how much of the tide is swelling
+// and how much is rocking. To that is added the strain of moving the bulge since the age before.
+fn bulges_at(recipe: Recipe, age: Age, orbit: F64) -> List<Bulge> {
+  (swelling, rocking) = (orbit.cos(), 0.6 * orbit.sin())
   axis = under_planet(recipe, age)
   east = Chart.upright(axis).x_axis
-  Tide {
-    bulges: [
-      Bulge { axis, height: swelling + strain },
-      Bulge { axis: under_planet(recipe, age - 1), height: -strain },
-      Bulge { axis: (axis + east).normalize_or_zero(), height: rocking },
-      Bulge { axis: (axis - east).normalize_or_zero(), height: -rocking },
-    ],
-  }
+  [
+    Bulge { axis, height: swelling + 1.0 },
+    Bulge { axis: under_planet(recipe, age - 1), height: -1.0 },
+    Bulge { axis: (axis + east).normalize_or_zero(), height: rocking },
+    Bulge { axis: (axis - east).normalize_or_zero(), height: -rocking },
+  ]
+}
+
+// Opposite points are strained alike, so a spiral over the northern half is enough to search.
+const survey_points: List<Vector> = List.filled_by(100, i => {
+  point_at(((F64(i) + 0.5) / 100.0).asin().to_degrees(), 137.5 * F64(i))
+})
+
+fn Tide.find_peak(self) -> F64 {
+  var peak = 0.0
+  for point in survey_points { peak = max(peak, @stretch_at(point).amount) }
+  peak
 }
 
 // Adds up each bulge's strain by Vening Meinesz's formulas for a thin shell, and takes the larger
@@ -60,7 +79,11 @@ pub fn Tide.stretch_at(self, point: Vector) -> Stretch {
   lean = (eastward - northward) / 2.0
   angle = shear.atan2(lean) / 2.0
   Stretch {
-    amount: (eastward + northward) / 2.0 + (lean * lean + shear * shear).sqrt(),
+    amount: min((eastward + northward) / 2.0 + (lean * lean + shear * shear).sqrt(), @peak),
     direction: chart.x_axis * angle.cos() + chart.y_axis * angle.sin(),
   }
+}
+
+pub proof fn strain_stays_within_recipe(recipe: Recipe, age: Age, point: Vector) {
+  claim not (Tide.during(recipe, age).stretch_at(point).amount > F64(recipe.strain))
 }
