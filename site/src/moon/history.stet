@@ -14,7 +14,8 @@ const relieved_distance = 0.1
 
 pub type Feature = crack(Crack) | crater(Crater)
 
-pub data Event { age: Age, feature: Feature }
+// `growth` is below 1 only for an event that is being shown partway through.
+pub data Event { age: Age, feature: Feature, growth: F64 = 1.0 }
 
 // Where the crack began, or the impact landed.
 pub fn Event.origin(self) -> Vector {
