@@ -1,12 +1,7 @@
 import ./recipe { Age, Recipe }
+import ./samples { equator_crack }
 import ./sphere { distance, point_at, random_point }
 import ./tide { Bulge }
-
-// A crack along the equator, which reaches half a radius to each side of longitude 0.
-pub fn equator_crack(half_width: F64, slip: F64 = 0.0) -> Crack {
-  course = Course { first_x: -0.5, ys: List.filled(41, 0.0) }
-  Crack { chart: Chart.upright(point_at(0.0, 0.0)), course, half_width, slip }
-}
 
 fn polar_tide(height: F64) -> Tide {
   Tide { bulges: [Bulge { axis: point_at(90.0, 0.0), height }] }

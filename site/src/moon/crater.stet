@@ -14,3 +14,8 @@ pub fn Crater.strike(edit rng: Rng) -> Crater {
 }
 
 pub fn Crater.width_km(self) -> F64 { 2.0 * @radius * radius_km }
+
+// Whether the point is inside the rim, when the crater has grown to that part of its full size.
+pub fn Crater.covers(self, point: Vector, growth: F64) -> Bool {
+  sphere.distance(point, @center) < @radius * growth
+}
