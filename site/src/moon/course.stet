@@ -12,6 +12,10 @@ const running_strain = 0.3 * ice_strength
 
 // A crack ends once it has turned this far from the way that it set out.
 const steepest_slope = 1.2
+const arc_swing = 0.55
+const jitter = 0.22
+
+pub const most_length_per_x = (1.0).hypot(steepest_slope + max(arc_swing, jitter))
 
 // `ys` has the line's y at `first_x`, and at each step after that.
 pub data Course { first_x: F64, ys: List<F64> } where ys.size >= 2
@@ -32,8 +36,8 @@ fn run(tide: Tide, chart: Chart, stride: F64, arc_steps: Int?, edit rng: Rng) ->
   for taken in 1..most_steps {
     slope = slope_across_stretch(tide, chart, stride * F64(taken), y) else break
     nudge = match arc_steps {
-      some(steps) => 0.55 * (pi * (F64((taken + steps / 2) % steps) + 0.5) / F64(steps)).cos()
-      none => 0.22 * (rng.float() - 0.5)
+      some(steps) => arc_swing * (pi * (F64((taken + steps / 2) % steps) + 0.5) / F64(steps)).cos()
+      none => jitter * (rng.float() - 0.5)
     }
 
     y += slope * stride + nudge * step

@@ -1,6 +1,6 @@
 // A crack, and how it moves the ground on either side.
 import random { Rng }
-import ./course { Course }
+import ./course { Course, most_length_per_x }
 import ./recipe { Drift }
 import ./sphere { Chart, Vector, radius_km }
 import ./tide { Tide, ice_strength }
@@ -75,6 +75,20 @@ pub fn Crack.bank_at(self, point: Vector, opening: F64) -> Bank? {
   old_x = x - side * @slip * taper * (1.0 - away)
   before = @chart.lift(old_x, @course.y_at(old_x) + side * away * reach)
   Bank { x, offset, gap, before }
+}
+
+// This is false only if the crack moves nothing within `radius` of `center`.
+pub fn Crack.may_reach(self, center: Vector, radius: F64) -> Bool {
+  // No crack runs round to the back of its chart.
+  nearness = 1.0 + center.dot(@chart.center)
+  if nearness + radius < 0.4 { return false }
+  if nearness <= radius { return true }
+
+  margin = 2.0 * radius / (nearness - radius)
+  (x, y) = @chart.flatten(center)
+  nearest_x = x.clamp(@course.first_x, @course.first_x + @course.span())
+  (x - nearest_x).abs() <= margin
+    and (y - @course.y_at(nearest_x)).abs() < reach + margin * most_length_per_x
 }
 
 // Where the crack takes the ice that was at `point`. This is the reverse of `bank_at`.

@@ -1,0 +1,107 @@
+// A pixel is painted by sinking a probe through the events, from the youngest down. Each event
+// colors what the younger ones have left clear, and moves the probe back to where its ice was.
+import vectors { vec3 }
+import ../moon/crack { Crack }
+import ../moon/crater { Crater }
+import ../moon/history { Event }
+import ../moon/sphere { Vector, distance }
+import ./coats { Coat, ejecta_reach }
+import ./color { Color, rgb }
+
+// An event, and how it looks at the time that's shown.
+pub data Layer { event: Event, weathering: F64 = 0.0 }
+
+// A probe is sealed once a feature has filled its whole pixel.
+pub data Probe {
+  place: Vector,
+  blur: F64,
+  color: Color = rgb(0.0, 0.0, 0.0),
+  slope: Vector = vec3(0.0, 0.0, 0.0),
+  clearness: F64 = 1.0,
+  is_sealed: Bool = false,
+}
+
+pub fn Probe.meet(edit self, layer: Layer) {
+  // Nothing older shows through a feature, or moves it.
+  claim if old @is_sealed { identical(self, old self) }
+
+  if @is_sealed { return }
+  match layer.event.feature {
+    :crack(crack) => @meet_crack(crack, layer)
+    :crater(crater) =>
+      @meet_crater(Crater { ..crater, radius: crater.radius * layer.event.growth }, layer)
+  }
+}
+
+fn Probe.meet_crack(edit self, crack: Crack, layer: Layer) {
+  bank = crack.bank_at(@place, layer.event.growth) else return
+  outside = bank.offset.abs() - bank.gap
+  if outside < @blur / 2.0 and bank.gap > 0.0 {
+    @add_beneath(coats.crack_coat(crack, bank, layer.weathering, @blur))
+    @is_sealed = outside <= -@blur / 2.0
+  }
+
+  if not @is_sealed and bank.offset.abs() < coats.stain_reach(bank) {
+    @add_beneath(coats.stain_coat(bank, layer.weathering))
+  }
+
+  @place = bank.before
+}
+
+fn Probe.meet_crater(edit self, crater: Crater, layer: Layer) {
+  from_center = distance(@place, crater.center)
+  outside = from_center - crater.radius
+  if outside < @blur / 2.0 {
+    @add_beneath(coats.crater_coat(crater, @place, layer.weathering, @blur))
+    @is_sealed = outside <= -@blur / 2.0
+  }
+
+  if not @is_sealed and from_center < crater.radius * ejecta_reach {
+    @add_beneath(coats.ejecta_coat(crater, @place, layer.weathering))
+  }
+}
+
+pub fn Probe.meet_shell(edit self, seed: Int) {
+  claim if old @is_sealed { identical(self, old self) }
+
+  if not @is_sealed { @add_beneath(coats.shell_coat(@place, seed, @blur)) }
+}
+
+fn Probe.add_beneath(edit self, coat: Coat) {
+  share = @clearness * coat.opacity
+  @color += coat.color * share
+  @slope += coat.slope * share
+  @clearness -= share
+}
+
+// Sinks probes that are close together. That lets most events be passed over for all of them at
+// once, which is where the painter's speed comes from.
+pub fn sink(edit probes: [Probe], layers: [Layer]) {
+  if probes.is_empty() { return }
+  var (center, radius) = bounds_of(probes)
+  for layer in reverse layers {
+    if not may_touch(layer.event, center, radius) { continue }
+    for edit probe in probes { probe.meet(layer) }
+    if layer.event.feature is :crack(_) { (center, radius) = bounds_of(probes) }
+  }
+}
+
+// A ball that holds all of the probes' pixels.
+fn bounds_of(probes: [Probe]) -> (Vector, F64) {
+  center = (probes[0].place + probes[probes.size - 1].place).normalize() else probes[0].place
+  var farthest = 0.0, blur = 0.0
+  for probe in probes {
+    away = (probe.place - center).length_squared()
+    if away > farthest { farthest = away }
+    if probe.blur > blur { blur = probe.blur }
+  }
+
+  (center, farthest.sqrt() + blur)
+}
+
+fn may_touch(event: Event, center: Vector, radius: F64) -> Bool {
+  match event.feature {
+    :crack(crack) => crack.may_reach(center, radius)
+    :crater(crater) => distance(center, crater.center) < radius + crater.radius * ejecta_reach
+  }
+}
