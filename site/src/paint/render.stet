@@ -1,0 +1,102 @@
+// Turns a shot into pixels. This runs as Wasm, in workers.
+import ../moon/history { History }
+import ../moon/sphere { Vector }
+import ../moon/timeline { events_at, ticks_per_age }
+import ./color { Color, rgb }
+import ./light
+import ./probe { Layer, Probe, sink }
+import ./projection { FlatMap, Globe }
+import ./shot { Shot }
+
+const tile_size = 12
+
+// Ice loses its fresh color over about this many ages.
+const weathering_ages = 15.0
+
+type Projection = globe(Globe, sun: Vector) | map(FlatMap)
+
+data Scene { shot: Shot, projection: Projection, layers: List<Layer> }
+
+// Some whole rows of a picture, with four bytes for each pixel.
+data Strip { width: Size, top: Size, bytes: List<u8> }
+
+// The rows from `top` up to `bottom` of a picture, as red, green, blue and alpha.
+export fn paint_rows(shot: Shot, width: Size, height: Size, top: Size, bottom: Size) -> List<u8> {
+  scene = Scene { shot, projection: project(shot, width, height), layers: layers_of(shot) }
+  var strip = Strip { width, top, bytes: List.filled(4 * width * (bottom - top), u8(255)) }
+  for row in top..bottom by tile_size {
+    for column in 0..width by tile_size {
+      scene.paint_tile(edit strip, column, row, min(row + tile_size, bottom))
+    }
+  }
+
+  take strip.bytes
+}
+
+fn project(shot: Shot, width: Size, height: Size) -> Projection {
+  match shot.framing {
+    :map(center) => :map(FlatMap { center, width, height })
+    :globe(camera) => {
+      globe = Globe(camera, F64(width), F64(height))
+      :globe(globe, light.sun_toward(globe.chart, shot.sun))
+    }
+  }
+}
+
+fn layers_of(shot: Shot) -> List<Layer> {
+  now = F64(shot.tick) / F64(ticks_per_age)
+  events_at(History.grow(shot.recipe), shot.tick).map(event => {
+    ages_since = max(now - F64(event.age), 0.0)
+    Layer { event, weathering: 1.0 - (-ages_since / weathering_ages).exp() }
+  })
+}
+
+fn Scene.paint_tile(self, edit strip: Strip, left: Size, top: Size, bottom: Size) {
+  var probes = List<Probe>(), pixels = List<(Size, Size, Vector)>()
+  for row in top..bottom {
+    for column in left..min(left + tile_size, strip.width) {
+      if @probe_at(column, row) is some(probe) {
+        pixels.push((column, row, probe.place))
+        probes.push(probe)
+      } else {
+        strip.put(column, row, rgb(0.0, 0.0, 0.0))
+      }
+    }
+  }
+
+  sink(edit probes, @layers)
+  for i, (column, row, ground) in pixels {
+    probes[i].meet_shell(@shot.recipe.seed)
+    strip.put(column, row, @shade(probes[i], ground, column, row))
+  }
+}
+
+fn Scene.probe_at(self, column: Size, row: Size) -> Probe? {
+  match @projection {
+    :map(map) => Probe { place: map.ground_at(column, row), blur: map.pixel_size() }
+    :globe(globe, _) => {
+      // Toward the limb, each pixel takes in more ground.
+      place = try globe.ground_at(F64(column) + 0.5, F64(row) + 0.5)
+      Probe { place, blur: 1.15 / (globe.radius * max(place.dot(globe.chart.center), 0.04).sqrt()) }
+    }
+  }
+}
+
+fn Scene.shade(self, probe: Probe, ground: Vector, column: Size, row: Size) -> Color {
+  match @projection {
+    :map(_) => light.hillshaded(probe.color, ground, probe.slope)
+    :globe(globe, sun) => {
+      lit = light.sunlit(probe.color, ground, probe.slope, sun)
+      lit * globe.coverage(F64(column) + 0.5, F64(row) + 0.5)
+    }
+  }
+}
+
+fn Strip.put(edit self, column: Size, row: Size, color: Color) {
+  at = 4 * ((row - @top) * @width + column)
+  @bytes[at] = to_byte(color.red)
+  @bytes[at + 1] = to_byte(color.green)
+  @bytes[at + 2] = to_byte(color.blue)
+}
+
+fn to_byte(level: F64) -> u8 { u8((level * 255.0 + 0.5).to_int_clamped(0, 255)) }
