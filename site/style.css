@@ -1,5 +1,63 @@
 @import "stet/look";
 
-/* The build works out the page's colors from this one. `stet doc PAGE-PARTS.look` has the other settings, and the classes. */
-@palette { color: #2a5bd7 }
-canvas { width: 1280px; height: 640px; display: block }
+@palette { color: #7cc7ee; gray: cool }
+
+:root {
+  --font-size: 14px;
+  --serif: "Iowan Old Style", "Palatino Linotype", Palatino, Georgia, serif;
+  --space: #04060b;
+  --panel: #0b1019;
+  --line: #1d2735;
+  --ice: #9fd6f5;
+  --rust: #d98a5b;
+  background: var(--panel);
+}
+
+/* The frame */
+
+.observatory {
+  display: grid;
+  grid-template:
+    "masthead stage    notebook" auto
+    "controls stage    notebook" minmax(0, 1fr)
+    "controls timeline notebook" auto / 18.5rem minmax(0, 1fr) clamp(19rem, 24vw, 26rem);
+  height: 100dvh;
+  min-height: 34rem;
+  background: var(--panel);
+}
+
+.masthead { grid-area: masthead; padding: 1.25rem 1.25rem 0 }
+.masthead h1 { font: 500 1.4rem/1.2 var(--serif); letter-spacing: -0.01em }
+.masthead p { margin-top: 0.4rem; color: var(--muted-foreground) }
+
+.controls, .notebook {
+  display: flex;
+  flex-direction: column;
+  gap: 1rem;
+  padding: 1.25rem;
+  overflow-y: auto;
+}
+
+.controls { grid-area: controls }
+.notebook { grid-area: notebook }
+
+/* The controls */
+
+.slider { grid-template-columns: 1fr auto; gap: 0.15rem }
+.slider input, .slider small { grid-column: 1 / -1; width: 100%; margin: 0 }
+.slider .reading { color: var(--ice); font-variant-numeric: tabular-nums }
+.presets { display: grid; grid-template-columns: 1fr 1fr; gap: 0.4rem }
+.presets [aria-pressed="true"] { border-color: var(--ice); color: var(--ice) }
+
+/* The stage */
+
+.stage {
+  grid-area: stage;
+  position: relative;
+  border-inline: 1px solid var(--line);
+  background: var(--space);
+}
+
+.frame { position: absolute; inset: 0; display: grid; place-items: center; padding: 0; container-type: size }
+canvas { display: block; width: 100%; aspect-ratio: 2; contain: size }
+.frame .globe { height: 100cqh; aspect-ratio: auto }

@@ -1,14 +1,35 @@
 import site
-import ./moon/recipe { Recipe }
 import ./paint/projection { Camera }
 import ./paint/shot { Shot }
+import ./state/making
+import ./ui/forces { Forces }
 import ./ui/picture { Picture }
 
 const config = site.Config { wasm: ["site/src/paint/render"] }
 
 view Page() {
-  <main>
-    <Picture aria-label="Portrait" shot={Shot { recipe: Recipe {}, framing: :globe(Camera {}) }}/>
-    <Picture aria-label="Flat map" shot={Shot { recipe: Recipe {}, framing: :map(0.0) }}/>
+  <main class="observatory dark">
+    <header class="masthead">
+      <h1>"The Cracked Ice Moon"</h1>
+      <p>"Set three forces, and grow a globe whose scars tell its history."</p>
+    </header>
+    <section class="stage">
+      <h2>{making.name}</h2>
+      <div class="frame">
+        <Picture
+          class="globe"
+          aria-label="Portrait"
+          shot={Shot { recipe: making.recipe, framing: :globe(Camera {}) }}
+        />
+      </div>
+    </section>
+    <div class="controls"><Forces/></div>
+    <aside class="notebook">
+      <Picture
+        class="map"
+        aria-label="Flat map"
+        shot={Shot { recipe: making.recipe, framing: :map(0.0) }}
+      />
+    </aside>
   </main>
 }

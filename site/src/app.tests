@@ -1,8 +1,38 @@
-import test_tabs { becomes_true, css, open_tab }
+import test_tabs { css, open_tab, wait }
+import ./driving { open_moon }
 
-test "the page paints a lit globe in dark space" with test_tabs {
+with test_tabs
+
+test "the page paints a lit globe in dark space" {
+  tab = open_moon()
+  expect tab.color_at(css(".globe"), 250.0, 300.0).r > 100
+  expect tab.color_at(css(".globe"), 5.0, 500.0).r < 30
+}
+
+test "the sliders are kept in the address, and outlast a reload" {
+  tab = open_tab("/?moon=12")
+  tab.type("Tidal strain", "40")
+  tab.type("Impacts", "9")
+  tab.type("Shell drift", "3")
+  wait(300ms)
+  expect tab.address() == "/?moon=12&strain=40&impacts=9&drift=3"
+  tab.reload()
+  expect tab.texts(css("[aria-label=Forces] .reading")) == ["40 ppm", "9 per age", "3° per age"]
+  expect tab.is_visible("Too weak: the ice holds up to 40 ppm.")
+}
+
+test "a mangled link keeps the parts that make sense" {
+  tab = open_tab("/?moon=-4&strain=101&impacts=lots&drift=40")
+  expect tab.texts(css("[aria-label=Forces] .reading")) == ["65 ppm", "4 per age", "40° per age"]
+}
+
+test "a preset sets the forces, and another moon keeps them" {
   tab = open_tab("/")
-  expect becomes_true(5s, () => tab.count(css("canvas[aria-busy=true]")) == 0)
-  expect tab.color_at(css("canvas:first-child"), 500.0, 300.0).r > 100
-  expect tab.color_at(css("canvas:first-child"), 5.0, 5.0).r < 30
+  name = tab.texts(css(".stage h2"))
+  tab.click("Battered")
+  expect tab.texts(css(".stage h2")) == name
+  tab.click("Another moon")
+  expect tab.texts(css(".stage h2")) != name
+  expect tab.texts(css("[aria-label=Forces] .reading")) == ["44 ppm", "12 per age", "10° per age"]
+  expect tab.texts(css(".presets [aria-pressed=true]")) == ["Battered"]
 }

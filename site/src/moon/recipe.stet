@@ -5,7 +5,9 @@ pub const last_age = 24
 // Age 0 is the unmarked shell, before anything has happened to it.
 pub type Age = Int where 0 <= it <= last_age
 
-pub type Seed = Int where 0 <= it <= 999_999
+pub const seed_count = 1_000_000
+
+pub type Seed = Int where 0 <= it < seed_count
 
 // The most that the tide stretches the ice, in parts per million.
 pub type Strain = Int where 0 <= it <= 100
@@ -17,3 +19,14 @@ pub type Impacts = Int where 0 <= it <= 12
 pub type Drift = Int where 0 <= it <= 40
 
 pub data Recipe { seed: Seed = 7, strain: Strain = 65, impacts: Impacts = 4, drift: Drift = 16 }
+
+pub table Preset | label: Str  | strain: Strain | impacts: Impacts | drift: Drift {
+  restless       | "Restless"  | 65             | 4                | 16
+  shattered      | "Shattered" | 100            | 1                | 32
+  battered       | "Battered"  | 44             | 12               | 10
+  locked         | "Locked"    | 72             | 2                | 0
+}
+
+pub fn Preset.recipe(self, seed: Seed) -> Recipe {
+  Recipe { seed, strain: @strain, impacts: @impacts, drift: @drift }
+}

@@ -1,0 +1,34 @@
+// Made-up names, which sound a little like the Celtic ones on Europa.
+import ./history { Event }
+import ./recipe { Seed }
+
+const starts: List<Text> = """
+  Ad Ag Am Ar Bel Br Cad Cal Cor Del Dun El Er Fal Gal Gw Har Id Is Kel Lir Man Mor Ner Or Pel Rh
+  Sar Tal Tir Ul Val Yn
+  """.words()
+  .list()
+  .map(word => Text(word))
+
+const endings: List<Text> = """
+  ach ael aine an ara as awn eda edd en era eth ian ic ina ion is ith och on ora os una us wen yr
+  ys emar uin
+  """.words()
+  .list()
+  .map(word => Text(word))
+
+// The stride has no factor in common with the number of names, so it visits each of them once.
+fn word(seed: Seed, number: Int) -> Text {
+  pick = (seed * 131 + number * 367) % (starts.size * endings.size)
+  starts[pick % starts.size] + endings[pick / starts.size]
+}
+
+pub fn moon_name(seed: Seed) -> Text { word(seed, 0) }
+
+pub fn event_name(seed: Seed, index: Size, event: Event) -> Text {
+  kind = match event.feature {
+    :crack(crack) => if crack.is_band() { "Band" } else { "Ridge" }
+    :crater(_) => "Crater"
+  }
+
+  "{word(seed, index + 1)} {kind}"
+}

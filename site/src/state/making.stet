@@ -1,0 +1,39 @@
+// The moon that's being made. Its recipe is kept in the address, so a link shows the same moon.
+import router
+import ../moon/history { History }
+import ../moon/names { moon_name }
+import ../moon/recipe { Drift, Impacts, Recipe, Seed, Strain, seed_count }
+
+pub var recipe = recipe_in_address()
+pub live history = History.grow(@recipe)
+pub live name = moon_name(@recipe.seed)
+
+pub fn set_recipe(chosen: Recipe) { @recipe = chosen }
+
+// The new seed is never the old one.
+pub fn reseed() {
+  @recipe.seed = (@recipe.seed + 1 + Random.below(seed_count - 1)) % seed_count
+}
+
+// Anything that's missing or out of range gets its usual value.
+fn recipe_in_address() -> Recipe {
+  usual = Recipe {}
+  Recipe {
+    seed: Seed.of(number_in_address("moon")) else usual.seed,
+    strain: Strain.of(number_in_address("strain")) else usual.strain,
+    impacts: Impacts.of(number_in_address("impacts")) else usual.impacts,
+    drift: Drift.of(number_in_address("drift")) else usual.drift,
+  }
+}
+
+fn number_in_address(key: Str) -> Int { router.query(key)?.to_int() else -1 }
+
+// Browsers limit how often the address may change, so this waits for a slider to rest.
+task write_address {
+  restart on @recipe
+
+  await sleep(200ms)
+  if @recipe == recipe_in_address() { return }
+  Recipe { seed, strain, impacts, drift } = @recipe
+  router.replace("?moon={seed}&strain={strain}&impacts={impacts}&drift={drift}")
+}
