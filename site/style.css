@@ -61,3 +61,33 @@
 .frame { position: absolute; inset: 0; display: grid; place-items: center; padding: 0; container-type: size }
 canvas { display: block; width: 100%; aspect-ratio: 2; contain: size }
 .frame .globe { height: 100cqh; aspect-ratio: auto }
+
+.stage hgroup { position: absolute; z-index: 1; inset: auto auto 0.9rem 1.1rem; pointer-events: none; text-shadow: 0 0 6px #000, 0 1px 2px #000 }
+.stage h2 { font: italic 400 2rem/1.1 var(--serif) }
+.stage hgroup p { margin: 0; color: #c3cedb; font-variant-numeric: tabular-nums }
+
+/* The time bar */
+
+.time-bar {
+  grid-area: timeline;
+  display: flex;
+  align-items: center;
+  gap: 1rem;
+  padding: 0.7rem 1.1rem;
+  border: solid var(--line);
+  border-width: 1px 1px 0;
+}
+
+.time-bar button { flex: none; width: 9.2rem }
+.age { flex: none; width: 6rem; text-align: right; white-space: nowrap; color: var(--muted-foreground) }
+.age strong { font: 1.4rem var(--serif); color: var(--foreground) }
+
+/* The slider reaches up over the chart, so that a press on a bar goes to its age. */
+.track { position: relative; flex: 1; min-width: 0 }
+.track input { position: relative; display: block; box-sizing: content-box; width: 100%; height: 1.25rem; min-height: 0; margin: 0; padding: 2.2rem 0 0; background: none; cursor: pointer }
+
+/* Each bar's middle is over the middle of the slider's 16px thumb. */
+.track svg { --age: calc((100% - 16px) / 24); position: absolute; left: calc(8px - var(--age) / 2); width: calc(25 * var(--age)); max-width: none; height: 2.1rem }
+.track .cracks { fill: var(--rust) }
+.track .craters { fill: var(--ice) }
+.track .future { opacity: 0.22 }

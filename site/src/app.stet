@@ -2,6 +2,9 @@ import site
 import ./paint/projection { Camera }
 import ./paint/shot { Shot }
 import ./state/making
+import ./state/playback
+import ./moon/tally { Tally }
+import ./ui/time_bar { TimeBar }
 import ./ui/forces { Forces }
 import ./ui/picture { Picture }
 
@@ -14,21 +17,22 @@ view Page() {
       <p>"Set three forces, and grow a globe whose scars tell its history."</p>
     </header>
     <section class="stage">
-      <h2>{making.name}</h2>
+      <hgroup><h2>{making.name}</h2><p>{Tally.of(playback.events).in_words()}</p></hgroup>
       <div class="frame">
         <Picture
           class="globe"
           aria-label="Portrait"
-          shot={Shot { recipe: making.recipe, framing: :globe(Camera {}) }}
+          shot={Shot { recipe: making.recipe, tick: playback.tick, framing: :globe(Camera {}) }}
         />
       </div>
     </section>
+    <TimeBar/>
     <div class="controls"><Forces/></div>
     <aside class="notebook">
       <Picture
         class="map"
         aria-label="Flat map"
-        shot={Shot { recipe: making.recipe, framing: :map(0.0) }}
+        shot={Shot { recipe: making.recipe, tick: playback.tick, framing: :map(0.0) }}
       />
     </aside>
   </main>

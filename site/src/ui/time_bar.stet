@@ -1,0 +1,57 @@
+// The time slider, under a chart of how much happened in each age.
+import icons { Icon }
+import ../moon/recipe { last_age }
+import ../moon/tally { Tally }
+import ../moon/timeline { last_tick }
+import ../state/making
+import ../state/playback
+
+pub view TimeBar() {
+  <section class="time-bar" aria-label="Time">
+    <button class="primary" on.click={playback.play_or_pause()}>
+      if playback.is_playing {
+        <Icon name={icons.pause}/>
+        "Pause"
+      } else {
+        <Icon name={icons.play}/>
+        if playback.tick == last_tick { "Grow it again" } else { "Play" }
+      }
+    </button>
+    <div class="track">
+      <Activity/>
+      <input
+        type="range"
+        aria-label="Age"
+        min="0"
+        max={last_age}
+        value={playback.age}
+        on.input={playback.show_age(value)}
+      />
+    </div>
+    <p class="age">"Age " <strong>"{playback.age}"</strong> " of {last_age}"</p>
+  </section>
+}
+
+view Activity() {
+  live tallies = List.filled_by(last_age + 1, age => {
+    Tally.of(making.history.events.filter(event => event.age == age))
+  })
+
+  live tallest = max(@tallies.map(tally => tally.cracks + tally.craters).max() else 0, 1)
+
+  <svg viewBox="0 0 {last_age + 1} {@tallest}" preserveAspectRatio="none" aria-hidden="true">
+    for age, tally in @tallies key age {
+      x = F64(age) + 0.2
+      <g class.future={age > playback.age}>
+        <rect class="cracks" x={x} y={@tallest - tally.cracks} width="0.6" height={tally.cracks}/>
+        <rect
+          class="craters"
+          x={x}
+          y={@tallest - tally.cracks - tally.craters}
+          width="0.6"
+          height={tally.craters}
+        />
+      </g>
+    }
+  </svg>
+}

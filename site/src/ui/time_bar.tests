@@ -1,0 +1,32 @@
+import test_tabs { css, open_tab, wait }
+
+with test_tabs
+
+test "the slider reveals any age, and the counts follow it" {
+  tab = open_tab("/?strain=0&impacts=3")
+  expect tab.is_visible("0 cracks and 72 craters")
+  tab.type("Age", "5")
+  expect tab.is_visible("0 cracks and 15 craters") and tab.texts(css(".age")) == ["Age 5 of 24"]
+  expect tab.count(css(".track .future")) == 19
+  expect tab.count(css(".craters[height='3']")) == 24
+    and tab.count(css(".cracks[height='0']")) == 25
+  tab.type("Age", "0")
+  expect tab.is_visible("0 cracks and 0 craters")
+}
+
+test "playing starts over from the end, pauses, and gives way to the slider" {
+  tab = open_tab("/?strain=0")
+  tab.set_frame_rate(4)
+  tab.click("Grow it again")
+  wait(2s)
+  tab.click("Pause")
+  wait(5s)
+  expect tab.value("Age") == "2"
+  tab.click("Play")
+  tab.type("Age", "23")
+  wait(5s)
+  expect tab.value("Age") == "23"
+  tab.click("Play")
+  wait(3s)
+  expect tab.value("Age") == "24" and tab.is_visible("Grow it again")
+}
