@@ -48,6 +48,7 @@
 .slider .reading { color: var(--ice); font-variant-numeric: tabular-nums }
 .presets { display: grid; grid-template-columns: 1fr 1fr; gap: 0.4rem }
 .presets [aria-pressed="true"] { border-color: var(--ice); color: var(--ice) }
+.controls > * + * { padding-top: 1rem; border-top: 1px solid var(--line) }
 
 /* The stage */
 
@@ -65,6 +66,11 @@ canvas { display: block; width: 100%; aspect-ratio: 2; contain: size }
 .stage hgroup { position: absolute; z-index: 1; inset: auto auto 0.9rem 1.1rem; pointer-events: none; text-shadow: 0 0 6px #000, 0 1px 2px #000 }
 .stage h2 { font: italic 400 2rem/1.1 var(--serif) }
 .stage hgroup p { margin: 0; color: #c3cedb; font-variant-numeric: tabular-nums }
+
+.stage [role="tablist"] { position: absolute; z-index: 1; inset: 0.7rem auto auto 0.7rem; padding-inline: 0.6rem; border-radius: 6px; background: #04060bcc }
+.frame canvas { cursor: grab; touch-action: none; outline-offset: -2px }
+.frame canvas:active { cursor: grabbing }
+.frame .map { width: min(100cqw, 200cqh); touch-action: pan-y }
 
 /* The time bar */
 
@@ -91,3 +97,7 @@ canvas { display: block; width: 100%; aspect-ratio: 2; contain: size }
 .track .cracks { fill: var(--rust) }
 .track .craters { fill: var(--ice) }
 .track .future { opacity: 0.22 }
+
+/* The notebook */
+
+.inset { flex: none; width: 100%; padding: 0; overflow: hidden; border-radius: 6px; background: var(--space); cursor: zoom-in }

@@ -1,5 +1,5 @@
 // Steps that the page tests share.
-import test_tabs { BrowserTab, becomes_true, css, open_tab }
+import test_tabs { BrowserTab, TestColor, becomes_true, css, open_tab }
 
 pub fn open_moon(address: Str = "/") -> BrowserTab {
   tab = open_tab(address)
@@ -10,4 +10,17 @@ pub fn open_moon(address: Str = "/") -> BrowserTab {
 // Waits until every picture is sharp.
 pub fn settle(tab: BrowserTab) {
   expect becomes_true(5s, () => tab.count(css("canvas[aria-busy=true]")) == 0)
+}
+
+// The stage's color at a position that's given as parts of its width and height, from
+// the middle of the first pixel to the middle of the last.
+pub fn color_on_stage(tab: BrowserTab, x: F64, y: F64) -> TestColor {
+  settle(tab)
+  box = tab.bounding_box(css(".frame canvas"))
+  tab.color_at(css(".frame canvas"), 0.5 + x * (box.width - 1.0), 0.5 + y * (box.height - 1.0))
+}
+
+// Some colors down one column of the stage.
+pub fn column_on_stage(tab: BrowserTab, x: F64) -> List<TestColor> {
+  List.filled_by(9, row => color_on_stage(tab, x, F64(row + 1) / 10.0))
 }

@@ -36,9 +36,9 @@ export fn paint_rows(shot: Shot, width: Size, height: Size, top: Size, bottom: S
 fn project(shot: Shot, width: Size, height: Size) -> Projection {
   match shot.framing {
     :map(center) => :map(FlatMap { center, width, height })
-    :globe(camera) => {
+    :globe(camera, sun) => {
       globe = Globe(camera, F64(width), F64(height))
-      :globe(globe, light.sun_toward(globe.chart, shot.sun))
+      :globe(globe, light.sun_toward(globe.chart, F64(sun)))
     }
   }
 }

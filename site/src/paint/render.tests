@@ -8,7 +8,7 @@ test "the map's first and last columns are painted alike" (recipe: Recipe, tick:
 }
 
 test "a picture is the same however it's cut into strips" {
-  shot = Shot { recipe: Recipe {}, framing: :globe(Camera {}) }
+  shot = Shot { recipe: Recipe {}, framing: :globe(Camera {}, 0) }
   strips = paint_rows(shot, 90, 70, 0, 31) + paint_rows(shot, 90, 70, 31, 70)
   expect strips == paint_rows(shot, 90, 70, 0, 70)
 }

@@ -2,8 +2,10 @@ import ../moon/recipe { Recipe }
 import ../moon/timeline { Tick, last_tick }
 import ./projection { Camera }
 
-// A map has the longitude that's in its middle.
-pub type Framing = globe(Camera) | map(F64)
+pub const usual_sun = -32
+
+// The sun's angle is to the right of the viewer, and `center` is a longitude.
+pub type Framing = globe(Camera, sun: Int) | map(center: F64)
 
 // Everything that decides what a picture shows, apart from its size.
-pub data Shot { recipe: Recipe, framing: Framing, tick: Tick = last_tick, sun: F64 = -40.0 }
+pub data Shot { recipe: Recipe, framing: Framing, tick: Tick = last_tick }

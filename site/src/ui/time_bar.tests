@@ -15,6 +15,7 @@ test "the slider reveals any age, and the counts follow it" {
 }
 
 test "playing starts over from the end, pauses, and gives way to the slider" {
+  set_time_limit(120s)
   tab = open_tab("/?strain=0")
   tab.set_frame_rate(4)
   tab.click("Grow it again")

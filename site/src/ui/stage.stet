@@ -1,0 +1,93 @@
+// The large picture, and the gestures that move it.
+import extra/gestures { Motion }
+import extra/zoomable/buttons
+import widgets/tabs
+import ../moon/tally { Tally }
+import ../paint/projection { most_zoom }
+import ../state/making
+import ../state/playback
+import ../state/viewing { Plate }
+import ./picture { Picture }
+
+pub view Stage() {
+  <section class="stage">
+    <tabs.Tabs
+      id="plates"
+      aria-label="Pictures"
+      items={Plate.all}
+      selected={viewing.plate}
+      on.select={viewing.show_plate(value)}
+    >
+      view label(plate) { {plate.label} }
+    </tabs.Tabs>
+    <tabs.Panel id="plates" class="frame">
+      <Viewport key={viewing.plate.name} plate={viewing.plate}/>
+    </tabs.Panel>
+    <hgroup><h2>{making.name}</h2><p>{Tally.of(playback.events).in_words()}</p></hgroup>
+    if viewing.plate is :globe {
+      <buttons.Buttons
+        can_zoom_in={viewing.camera.zoom < most_zoom}
+        can_zoom_out={viewing.camera.zoom > 1.0}
+        on.zoom={viewing.move_globe(0.0, 0.0, value)}
+      />
+    }
+  </section>
+}
+
+view Viewport(plate: Plate) {
+  var pointers = gestures.Pointers.new()
+
+  <Picture
+    class={plate.name}
+    aria-label="{plate.label} of {making.name} in age {playback.age}"
+    tabindex="0"
+    shot={viewing.shot_of(plate)}
+    on.pointerdown={@pointers.press(event)}
+    on.pointermove={
+      if @pointers.move(event) is some(motion) { follow(motion, event.width, event.height) }
+    }
+    on.pointerup={@pointers.lift(event)}
+    on.pointercancel={@pointers.cancel(event)}
+    on.wheel={turn_wheel(event)}
+    on.keydown={press_key(event)}
+  />
+}
+
+fn follow(motion: Motion, width: F64, height: F64) {
+  radius = viewing.camera.radius(width, height)
+  match viewing.plate {
+    :globe => viewing.move_globe(motion.dx / radius, motion.dy / radius, motion.scale)
+    :map => viewing.roll_map(360.0 * motion.dx / width)
+  }
+}
+
+fn turn_wheel(event: PointerEvent) {
+  if viewing.plate is :map { return }
+  event.prevent_default()
+  follow(gestures.wheel(event, always_zooms: true), event.width, event.height)
+}
+
+// A key moves by a part of the frame, so any size of frame gives the same turn.
+fn press_key(event: KeyEvent) {
+  side = 600.0
+  motion = gestures.key(event, side, side) else return
+  event.prevent_default()
+  follow(motion, side, side)
+}
+
+// The plate that isn't on the stage. A click swaps the two.
+pub view Inset() {
+  live other: Plate = if viewing.plate is :globe { :map } else { :globe }
+
+  <button
+    class="plain inset"
+    aria-label="Enlarge the {@other.label.lower_ascii()}"
+    on.click={viewing.show_plate(@other)}
+  >
+    <Picture
+      key={@other.name}
+      aria-label="Small {@other.label.lower_ascii()}"
+      shot={viewing.shot_of(@other)}
+    />
+  </button>
+}

@@ -1,0 +1,48 @@
+import test_tabs { css }
+import ../driving { color_on_stage, column_on_stage, open_moon }
+
+with test_tabs
+
+test "the map's edges match, wherever it's rolled to" {
+  set_time_limit(120s)
+  tab = open_moon()
+  tab.click("Enlarge the flat map")
+  edge = column_on_stage(tab, 0.0)
+  expect edge == column_on_stage(tab, 1.0) and edge != column_on_stage(tab, 0.5)
+  tab.point_at(css(".map"), 100.0, 100.0)
+  tab.pointer_down()
+  tab.point_at(css(".map"), 237.0, 100.0)
+  tab.pointer_up()
+  rolled = column_on_stage(tab, 0.0)
+  expect rolled == column_on_stage(tab, 1.0) and rolled != edge
+}
+
+test "the sun lights the side that its slider names" {
+  set_time_limit(120s)
+  tab = open_moon("/?strain=0&impacts=0")
+  tab.type("Sun", "90")
+  expect tab.is_visible("90° right")
+  expect color_on_stage(tab, 0.75, 0.5).r > 140 and color_on_stage(tab, 0.25, 0.5).r < 30
+}
+
+test "zooming fills the frame with ground, and the keys bring it back" {
+  set_time_limit(120s)
+  tab = open_moon("/?strain=0&impacts=0")
+  whole = column_on_stage(tab, 0.01)
+  tab.click("Zoom in")
+  expect whole[4].r < 40 and color_on_stage(tab, 0.01, 0.5).r > 140
+  tab.press_in(css(".globe"), "0")
+  expect column_on_stage(tab, 0.01) == whole
+}
+
+test "a drag turns the globe, and stops doing so when it's interrupted" {
+  set_time_limit(120s)
+  tab = open_moon()
+  before = column_on_stage(tab, 0.5)
+  tab.finger_down(css(".globe"), 300.0, 300.0)
+  tab.finger_move(css(".globe"), 380.0, 300.0)
+  tab.cancel_touch()
+  turned = column_on_stage(tab, 0.5)
+  tab.point_at(css(".globe"), 200.0, 200.0)
+  expect turned != before and column_on_stage(tab, 0.5) == turned
+}
