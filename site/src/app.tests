@@ -23,7 +23,7 @@ test "the sliders are kept in the address, and outlast a reload" {
 
 test "a mangled link keeps the parts that make sense" {
   tab = open_tab("/?moon=-4&strain=101&impacts=lots&drift=40")
-  expect tab.texts(css("[aria-label=Forces] .reading")) == ["65 ppm", "4 per age", "40° per age"]
+  expect tab.texts(css("[aria-label=Forces] .reading")) == ["75 ppm", "4 per age", "40° per age"]
 }
 
 test "a preset sets the forces, and another moon keeps them" {

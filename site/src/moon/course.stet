@@ -4,47 +4,54 @@ import random { Rng }
 import ./sphere { Chart }
 import ./tide { Tide, ice_strength }
 
-const step = 0.025
-const most_steps = 64
+// The tip takes its heading from the tide at the start of each leg.
+const step = 0.00625
+const steps_per_leg = 4
+const most_legs = 64
 
 // A crack's tip concentrates the strain, so it runs on through ice that it couldn't have begun in.
 const running_strain = 0.3 * ice_strength
 
 // A crack ends once it has turned this far from the way that it set out.
 const steepest_slope = 1.2
-const arc_swing = 0.55
-const jitter = 0.22
+const arc_swing = 0.5
+const leg_jitter = 0.11
+const step_jitter = 0.14
 
-pub const most_length_per_x = (1.0).hypot(steepest_slope + max(arc_swing, jitter))
+pub const most_length_per_x = (1.0).hypot(steepest_slope + arc_swing + leg_jitter + step_jitter)
 
 // `ys` has the line's y at `first_x`, and at each step after that.
 pub data Course { first_x: F64, ys: List<F64> } where ys.size >= 2
 
 // Runs both ways from the chart's center, keeping across the direction of greatest stretch.
 pub fn Course.trace(tide: Tide, chart: Chart, edit rng: Rng) -> Course {
-  arc_steps = if rng.chance(0.3) { some(rng.between(6, 11)) } else { none }
+  arc_steps = if rng.chance(0.16) { some(rng.between(32, 56)) } else { none }
   behind = run(tide, chart, -step, arc_steps, edit rng)
   ahead = run(tide, chart, step, arc_steps, edit rng)
   Course { first_x: -step * F64(behind.size), ys: behind.reversed() + [0.0] + ahead }
 }
 
-// The first step is straight. After that the tip is nudged by flaws in the ice, or if the crack is
+// The first leg is straight. After that the tip is nudged by flaws in the ice, and if the crack is
 // slow, by the daily swing of the tide, which leaves a chain of arcs.
 fn run(tide: Tide, chart: Chart, stride: F64, arc_steps: Int?, edit rng: Rng) -> List<F64> {
-  var ys: List<F64> = [0.0]
+  var ys = List.filled(steps_per_leg, 0.0)
   var y = 0.0
-  for taken in 1..most_steps {
-    slope = slope_across_stretch(tide, chart, stride * F64(taken), y) else break
-    nudge = match arc_steps {
-      some(steps) => arc_swing * (pi * (F64((taken + steps / 2) % steps) + 0.5) / F64(steps)).cos()
-      none => jitter * (rng.float() - 0.5)
+  for _ in 1..most_legs {
+    slope = slope_across_stretch(tide, chart, stride * F64(ys.size), y) else break
+    veer = leg_jitter * (2.0 * rng.float() - 1.0)
+    for _ in 0..steps_per_leg {
+      swing = arc_steps.map(steps => swing_after(ys.size, steps)) else 0.0
+      y += slope * stride + (veer + swing + step_jitter * (2.0 * rng.float() - 1.0)) * step
+      ys.push(y)
     }
-
-    y += slope * stride + nudge * step
-    ys.push(y)
   }
 
   ys
+}
+
+// A crack begins in the middle of an arc.
+fn swing_after(steps: Int, arc_steps: Int) -> F64 {
+  arc_swing * (pi * (F64((steps + arc_steps / 2) % arc_steps) + 0.5) / F64(arc_steps)).cos()
 }
 
 // Gives none where the crack would stop.

@@ -38,14 +38,14 @@ pub fn Crack.open(tide: Tide, origin: Vector, drift: Drift, edit rng: Rng) -> Cr
   half_width = choose_half_width(stretch.amount, course.span(), edit rng)
 
   // The drifting shell shears one way in the north, and the other way in the south.
-  slip = (F64(drift) * 0.0005 * course.span() * rng.float().powi(2)).copysign(origin.z)
+  slip = (F64(drift) * 0.0007 * course.span() * rng.float().powi(2)).copysign(origin.z)
   Crack { chart, course, half_width, slip }
 }
 
 // Most cracks stay thin. A few spread wide, and more so the further the ice was past breaking.
 fn choose_half_width(strain: F64, span: F64, edit rng: Rng) -> F64 {
   excess = (strain / ice_strength - 1.0).sqrt()
-  spread = if rng.chance(0.22) { 0.012 + 0.022 * rng.float() } else { 0.004 * rng.float() }
+  spread = if rng.chance(0.2) { 0.014 + 0.034 * rng.float() } else { 0.004 * rng.float() }
   min(thinnest_half_width + spread * excess, min(widest_half_width, span * 0.025))
 }
 

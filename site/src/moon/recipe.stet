@@ -18,10 +18,10 @@ pub type Impacts = Int where 0 <= it <= 12
 // How far the shell turns in each age, in degrees.
 pub type Drift = Int where 0 <= it <= 40
 
-pub data Recipe { seed: Seed = 7, strain: Strain = 65, impacts: Impacts = 4, drift: Drift = 16 }
+pub data Recipe { seed: Seed = 6, strain: Strain = 75, impacts: Impacts = 4, drift: Drift = 16 }
 
 pub table Preset | label: Str  | strain: Strain | impacts: Impacts | drift: Drift {
-  restless       | "Restless"  | 65             | 4                | 16
+  restless       | "Restless"  | 75             | 4                | 16
   shattered      | "Shattered" | 100            | 1                | 32
   battered       | "Battered"  | 44             | 12               | 10
   locked         | "Locked"    | 72             | 2                | 0

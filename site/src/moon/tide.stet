@@ -41,7 +41,7 @@ pub fn Tide.during(recipe: Recipe, age: Age) -> Tide {
 // Each age catches the moon at one point of its orbit, which sets how much of the tide is swelling
 // and how much is rocking. To that is added the strain of moving the bulge since the age before.
 fn bulges_at(recipe: Recipe, age: Age, orbit: F64) -> List<Bulge> {
-  (swelling, rocking) = (orbit.cos(), 0.6 * orbit.sin())
+  (swelling, rocking) = (0.45 + orbit.cos(), 0.75 * orbit.sin())
   axis = under_planet(recipe, age)
   east = Chart.upright(axis).x_axis
   [

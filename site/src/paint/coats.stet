@@ -5,7 +5,7 @@ import ../moon/crack { Bank, Crack }
 import ../moon/crater { Crater }
 import ../moon/sphere { Vector }
 import ./color { Color, ramp, rgb }
-import ./noise { mottle, ripple }
+import ./noise { mottle, ripple, roughness }
 
 const clean_ice = rgb(0.93, 0.91, 0.86)
 const polar_ice = rgb(0.76, 0.86, 0.95)
@@ -23,21 +23,17 @@ pub data Coat { color: Color, slope: Vector, opacity: F64 }
 
 // The original shell.
 pub fn shell_coat(point: Vector, seed: Int, blur: F64) -> Coat {
-  var shade = 0.0, slope = vec3(0.0, 0.0, 0.0)
-  var frequency = 1.7, weight = 0.55
-  while frequency * blur < 0.6 {
-    (value, gradient) = mottle(point * frequency + (F64(seed % 997) + frequency))
-    sharpness = ramp(0.6, 0.25, frequency * blur)
-    shade += value * weight * sharpness
-    slope += gradient * (sharpness * min(frequency / 30.0, 1.0))
-    frequency *= 2.6
-    weight *= 0.62
-  }
-
+  (shade, slope) = roughness(point + F64(seed % 997), 1.7, blur)
   chill = ramp(0.3, 1.0, point.z.abs() - 0.35 * shade)
-  salt = ramp(-0.15, 0.7, shade) * (1.0 - 0.8 * chill)
-  color = clean_ice.mix(polar_ice, chill).mix(salty_ice, 0.8 * salt)
-  Coat { color, slope: slope * (0.022 + 0.05 * salt), opacity: 1.0 }
+  salt = ramp(-0.25, 0.65, shade) * (1.0 - 0.8 * chill)
+  color = clean_ice.mix(polar_ice, chill).mix(salty_ice, 0.68 * salt)
+  Coat { color, slope: slope * (0.022 + 0.06 * salt), opacity: 1.0 }
+}
+
+// Gives a feature the grain that real ice has when it's seen from close by.
+pub fn Coat.roughened(self, point: Vector, blur: F64) -> Coat {
+  (shade, bumps) = roughness(point, 55.0, blur)
+  Coat { ..self, color: @color * (1.0 + 0.1 * shade), slope: @slope + bumps * 0.045 }
 }
 
 // The fresh ice between a crack's banks. `weathering` runs from 0 for new ice toward 1.
@@ -99,11 +95,12 @@ pub fn crater_coat(crater: Crater, point: Vector, weathering: F64, blur: F64) ->
   ragged = outward + 0.05 * grain * sharpness
   wall = ramp(0.62 * size, 0.92, ragged)
   peak = size * ramp(0.26, 0.0, ragged)
-  rise = 0.8 * wall * ramp(1.04, 0.9, outward) - 2.4 * peak * (1.0 - peak)
-  color = melt.mix(frost, 0.18 + 0.6 * wall * wall + 0.7 * peak)
+  terraces = 1.0 + 0.45 * size * sharpness * ripple(ragged * 26.0).0
+  rise = 0.8 * wall * terraces * ramp(1.04, 0.9, outward) - 2.4 * peak * (1.0 - peak)
+  color = melt.mix(frost, 0.2 + 0.45 * wall * wall + 0.6 * peak)
   Coat {
     color: color.mix(clean_ice, 0.55 * weathering),
-    slope: away.normalize_or_zero() * rise + bumps * (0.07 * sharpness),
+    slope: away.normalize_or_zero() * rise + bumps * (0.08 * sharpness * (wall + peak)),
     opacity: ((1.0 - outward) * crater.radius / blur + 0.5).clamp(0.0, 1.0),
   }
 }

@@ -1,6 +1,7 @@
 // Value noise. extra/perlin doesn't give a gradient, which the lighting needs at every pixel.
 import vectors { vec3 }
 import ../moon/sphere { Vector }
+import ./color { ramp }
 
 // A repeatable number from -1 to 1 for each key.
 fn scramble(key: u32) -> F64 {
@@ -43,7 +44,7 @@ pub fn mottle(point: Vector) -> (F64, Vector) {
   (x_cell, x, x_speed) = split(point.x)
   (y_cell, y, y_speed) = split(point.y)
   (z_cell, z, z_speed) = split(point.z)
-  key = x_cell *% x_stride +% y_cell *% y_stride +% z_cell *% z_stride
+  key = key_of(x_cell, y_cell, z_cell)
   (low, low_x, low_y) = across_face(key, x, y)
   (high, high_x, high_y) = across_face(key +% z_stride, x, y)
   gradient = vec3(
@@ -52,4 +53,28 @@ pub fn mottle(point: Vector) -> (F64, Vector) {
     (high - low) * z_speed,
   )
   (low + (high - low) * z, gradient)
+}
+
+// A number from -1 to 1 for the cell that a point is in, unrelated to its neighbors'.
+pub fn speckle(point: Vector) -> F64 {
+  scramble(key_of(split(point.x).0, split(point.y).0, split(point.z).0))
+}
+
+fn key_of(x: u32, y: u32, z: u32) -> u32 { x *% x_stride +% y *% y_stride +% z *% z_stride }
+
+// Adds up mottling from the `coarsest` frequency down to the size of a pixel, and gives a shade
+// and a slope.
+pub fn roughness(point: Vector, coarsest: F64, blur: F64) -> (F64, Vector) {
+  var shade = 0.0, slope = vec3(0.0, 0.0, 0.0)
+  var frequency = coarsest, weight = 0.55
+  while frequency * blur < 0.6 {
+    (value, gradient) = mottle((point + 1.37) * frequency)
+    sharpness = ramp(0.6, 0.3, frequency * blur)
+    shade += value * weight * sharpness
+    slope += gradient * (sharpness * min(frequency / 60.0, 1.0))
+    frequency *= 2.6
+    weight *= 0.7
+  }
+
+  (shade, slope)
 }

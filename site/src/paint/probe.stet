@@ -37,7 +37,7 @@ fn Probe.meet_crack(edit self, crack: Crack, layer: Layer) {
   bank = crack.bank_at(@place, layer.event.growth) else return
   outside = bank.offset.abs() - bank.gap
   if outside < @blur / 2.0 and bank.gap > 0.0 {
-    @add_beneath(coats.crack_coat(crack, bank, layer.weathering, @blur))
+    @add_beneath(coats.crack_coat(crack, bank, layer.weathering, @blur).roughened(@place, @blur))
     @is_sealed = outside <= -@blur / 2.0
   }
 
@@ -52,7 +52,9 @@ fn Probe.meet_crater(edit self, crater: Crater, layer: Layer) {
   from_center = distance(@place, crater.center)
   outside = from_center - crater.radius
   if outside < @blur / 2.0 {
-    @add_beneath(coats.crater_coat(crater, @place, layer.weathering, @blur))
+    @add_beneath(
+      coats.crater_coat(crater, @place, layer.weathering, @blur).roughened(@place, @blur)
+    )
     @is_sealed = outside <= -@blur / 2.0
   }
 

@@ -1,5 +1,6 @@
 // Which ground each pixel of a picture shows.
 import math { tau }
+import vectors { vec3 }
 import ../moon/sphere { Chart, Vector, point_at, wrap_longitude }
 
 pub const most_zoom = 8.0
@@ -41,7 +42,12 @@ pub fn Globe.ground_at(self, x: F64, y: F64) -> Vector? {
   (right, up) = ((x - @x) / @radius, (@y - y) / @radius)
   depth_squared = 1.0 - right * right - up * up
   if depth_squared <= 0.0 { return none }
-  @chart.x_axis * right + @chart.y_axis * up + @chart.center * depth_squared.sqrt()
+  @from_view(vec3(right, up, depth_squared.sqrt()))
+}
+
+// Turns a direction that's given as right, up and toward the viewer into the moon's own axes.
+pub fn Globe.from_view(self, seen: Vector) -> Vector {
+  @chart.x_axis * seen.x + @chart.y_axis * seen.y + @chart.center * seen.z
 }
 
 // An equirectangular map with the longitude `center` in its middle.

@@ -7,6 +7,7 @@ import ./light
 import ./probe { Layer, Probe, sink }
 import ./projection { FlatMap, Globe }
 import ./shot { Shot }
+import ./sky { sky_at }
 
 const tile_size = 12
 
@@ -36,10 +37,7 @@ export fn paint_rows(shot: Shot, width: Size, height: Size, top: Size, bottom: S
 fn project(shot: Shot, width: Size, height: Size) -> Projection {
   match shot.framing {
     :map(center) => :map(FlatMap { center, width, height })
-    :globe(camera, sun) => {
-      globe = Globe(camera, F64(width), F64(height))
-      :globe(globe, light.sun_toward(globe.chart, F64(sun)))
-    }
+    :globe(camera, sun) => :globe(Globe(camera, F64(width), F64(height)), light.sun_at(sun))
   }
 }
 
@@ -59,7 +57,7 @@ fn Scene.paint_tile(self, edit strip: Strip, left: Size, top: Size, bottom: Size
         pixels.push((column, row, probe.place))
         probes.push(probe)
       } else {
-        strip.put(column, row, rgb(0.0, 0.0, 0.0))
+        strip.put(column, row, @backdrop(column, row))
       }
     }
   }
@@ -86,10 +84,18 @@ fn Scene.shade(self, probe: Probe, ground: Vector, column: Size, row: Size) -> C
   match @projection {
     :map(_) => light.hillshaded(probe.color, ground, probe.slope)
     :globe(globe, sun) => {
-      lit = light.sunlit(probe.color, ground, probe.slope, sun)
-      lit * globe.coverage(F64(column) + 0.5, F64(row) + 0.5)
+      lit = light.sunlit(probe.color, ground, probe.slope, globe.from_view(sun))
+      coverage = globe.coverage(F64(column) + 0.5, F64(row) + 0.5)
+      if coverage < 1.0 { @backdrop(column, row).mix(lit, coverage) } else { lit }
     }
   }
+}
+
+fn Scene.backdrop(self, column: Size, row: Size) -> Color {
+  :globe(globe, sun) = @projection else panic("a map is ground all over")
+  pixel_size = 0.5 / min(globe.x, globe.y)
+  (right, up) = (F64(column) + 0.5 - globe.x, globe.y - F64(row) - 0.5)
+  sky_at(right * pixel_size, up * pixel_size, pixel_size, sun)
 }
 
 fn Strip.put(edit self, column: Size, row: Size, color: Color) {
