@@ -49,6 +49,15 @@
 .presets { display: grid; grid-template-columns: 1fr 1fr; gap: 0.4rem }
 .presets [aria-pressed="true"] { border-color: var(--ice); color: var(--ice) }
 .controls > * + * { padding-top: 1rem; border-top: 1px solid var(--line) }
+.looks .segmented { display: flex; width: 100% }
+.looks .segmented button { flex: 1 }
+
+/* These colors are the ones in paint/lens.stet. */
+.key { display: flex; flex-wrap: wrap; justify-content: space-between; gap: 0.15rem }
+.key::before { content: ""; width: 100%; height: 0.5rem; border-radius: 1rem; background: var(--ramp) }
+.key small { width: 100% }
+.key-ages { --ramp: linear-gradient(to right, #5445bf, #e65973, #ffeb66) }
+.key-strain { --ramp: linear-gradient(to right, #2e496e, #4d7ab8 40%, #ffc261 40%, #f25433) }
 
 /* The stage */
 

@@ -8,8 +8,12 @@ import ../moon/sphere { Vector, distance }
 import ./coats { Coat, ejecta_reach }
 import ./color { Color, rgb }
 
-// An event, and how it looks at the time that's shown.
-pub data Layer { event: Event, weathering: F64 = 0.0 }
+// A false color, and how much of the true one it replaces.
+pub data Tint { color: Color = rgb(0.0, 0.0, 0.0), amount: F64 = 0.0 }
+
+// An event, and how it looks at the time that's shown. Its dust is the stain or the ejecta that it
+// leaves on the ground round it.
+pub data Layer { event: Event, weathering: F64 = 0.0, tint: Tint = Tint {}, has_dust: Bool = true }
 
 // A probe is sealed once a feature has filled its whole pixel.
 pub data Probe {
@@ -37,12 +41,13 @@ fn Probe.meet_crack(edit self, crack: Crack, layer: Layer) {
   bank = crack.bank_at(@place, layer.event.growth) else return
   outside = bank.offset.abs() - bank.gap
   if outside < @blur / 2.0 and bank.gap > 0.0 {
-    @add_beneath(coats.crack_coat(crack, bank, layer.weathering, @blur).roughened(@place, @blur))
+    coat = coats.crack_coat(crack, bank, layer.weathering, @blur)
+    @add_beneath(coat.roughened(@place, @blur), layer.tint)
     @is_sealed = outside <= -@blur / 2.0
   }
 
-  if not @is_sealed and bank.offset.abs() < coats.stain_reach(bank) {
-    @add_beneath(coats.stain_coat(bank, layer.weathering))
+  if layer.has_dust and not @is_sealed and bank.offset.abs() < coats.stain_reach(bank) {
+    @add_beneath(coats.stain_coat(bank, layer.weathering), layer.tint)
   }
 
   @place = bank.before
@@ -52,26 +57,25 @@ fn Probe.meet_crater(edit self, crater: Crater, layer: Layer) {
   from_center = distance(@place, crater.center)
   outside = from_center - crater.radius
   if outside < @blur / 2.0 {
-    @add_beneath(
-      coats.crater_coat(crater, @place, layer.weathering, @blur).roughened(@place, @blur)
-    )
+    coat = coats.crater_coat(crater, @place, layer.weathering, @blur)
+    @add_beneath(coat.roughened(@place, @blur), layer.tint)
     @is_sealed = outside <= -@blur / 2.0
   }
 
-  if not @is_sealed and from_center < crater.radius * ejecta_reach {
-    @add_beneath(coats.ejecta_coat(crater, @place, layer.weathering))
+  if layer.has_dust and not @is_sealed and from_center < crater.radius * ejecta_reach {
+    @add_beneath(coats.ejecta_coat(crater, @place, layer.weathering), layer.tint)
   }
 }
 
-pub fn Probe.meet_shell(edit self, seed: Int) {
+pub fn Probe.meet_shell(edit self, seed: Int, tint: Tint) {
   claim if old @is_sealed { identical(self, old self) }
 
-  if not @is_sealed { @add_beneath(coats.shell_coat(@place, seed, @blur)) }
+  if not @is_sealed { @add_beneath(coats.shell_coat(@place, seed, @blur), tint) }
 }
 
-fn Probe.add_beneath(edit self, coat: Coat) {
+fn Probe.add_beneath(edit self, coat: Coat, tint: Tint) {
   share = @clearness * coat.opacity
-  @color += coat.color * share
+  @color += coat.color.mix(tint.color, tint.amount) * share
   @slope += coat.slope * share
   @clearness -= share
 }

@@ -1,10 +1,12 @@
 // Turns a shot into pixels. This runs as Wasm, in workers.
-import ../moon/history { History }
+import ../moon/history { Event, History }
 import ../moon/sphere { Vector }
-import ../moon/timeline { events_at, ticks_per_age }
+import ../moon/tide { Tide }
+import ../moon/timeline { age_at, events_at, ticks_per_age }
 import ./color { Color, rgb }
+import ./lens
 import ./light
-import ./probe { Layer, Probe, sink }
+import ./probe { Layer, Probe, Tint, sink }
 import ./projection { FlatMap, Globe }
 import ./shot { Shot }
 import ./sky { sky_at }
@@ -16,14 +18,15 @@ const weathering_ages = 15.0
 
 type Projection = globe(Globe, sun: Vector) | map(FlatMap)
 
-data Scene { shot: Shot, projection: Projection, layers: List<Layer> }
+data Scene { shot: Shot, projection: Projection, layers: List<Layer>, tide: Tide }
 
 // Some whole rows of a picture, with four bytes for each pixel.
 data Strip { width: Size, top: Size, bytes: List<u8> }
 
 // The rows from `top` up to `bottom` of a picture, as red, green, blue and alpha.
 export fn paint_rows(shot: Shot, width: Size, height: Size, top: Size, bottom: Size) -> List<u8> {
-  scene = Scene { shot, projection: project(shot, width, height), layers: layers_of(shot) }
+  tide = Tide.during(shot.recipe, max(age_at(shot.tick), 1))
+  scene = Scene { shot, projection: project(shot, width, height), layers: layers_of(shot), tide }
   var strip = Strip { width, top, bytes: List.filled(4 * width * (bottom - top), u8(255)) }
   for row in top..bottom by tile_size {
     for column in 0..width by tile_size {
@@ -42,11 +45,20 @@ fn project(shot: Shot, width: Size, height: Size) -> Projection {
 }
 
 fn layers_of(shot: Shot) -> List<Layer> {
-  now = F64(shot.tick) / F64(ticks_per_age)
-  events_at(History.grow(shot.recipe), shot.tick).map(event => {
-    ages_since = max(now - F64(event.age), 0.0)
-    Layer { event, weathering: 1.0 - (-ages_since / weathering_ages).exp() }
-  })
+  events_at(History.grow(shot.recipe), shot.tick).map(event => layer_for(event, shot))
+}
+
+fn layer_for(event: Event, shot: Shot) -> Layer {
+  if shot.lens is :ages {
+    return Layer {
+      event,
+      tint: Tint { color: lens.age_color(event.age), amount: 1.0 },
+      has_dust: false,
+    }
+  }
+
+  ages_since = max(F64(shot.tick) / F64(ticks_per_age) - F64(event.age), 0.0)
+  Layer { event, weathering: 1.0 - (-ages_since / weathering_ages).exp() }
 }
 
 fn Scene.paint_tile(self, edit strip: Strip, left: Size, top: Size, bottom: Size) {
@@ -63,8 +75,9 @@ fn Scene.paint_tile(self, edit strip: Strip, left: Size, top: Size, bottom: Size
   }
 
   sink(edit probes, @layers)
+  shell_tint = if @shot.lens is :ages { Tint { color: lens.undated, amount: 1.0 } } else { Tint {} }
   for i, (column, row, ground) in pixels {
-    probes[i].meet_shell(@shot.recipe.seed)
+    probes[i].meet_shell(@shot.recipe.seed, shell_tint)
     strip.put(column, row, @shade(probes[i], ground, column, row))
   }
 }
@@ -81,13 +94,21 @@ fn Scene.probe_at(self, column: Size, row: Size) -> Probe? {
 }
 
 fn Scene.shade(self, probe: Probe, ground: Vector, column: Size, row: Size) -> Color {
-  match @projection {
-    :map(_) => light.hillshaded(probe.color, ground, probe.slope)
-    :globe(globe, sun) => {
-      lit = light.sunlit(probe.color, ground, probe.slope, globe.from_view(sun))
-      coverage = globe.coverage(F64(column) + 0.5, F64(row) + 0.5)
-      if coverage < 1.0 { @backdrop(column, row).mix(lit, coverage) } else { lit }
-    }
+  lit = @lit(probe, ground)
+  :globe(globe, _) = @projection else return lit
+  coverage = globe.coverage(F64(column) + 0.5, F64(row) + 0.5)
+  if coverage < 1.0 { @backdrop(column, row).mix(lit, coverage) } else { lit }
+}
+
+// Only the natural portrait has a night side, since false colors have to be read everywhere.
+fn Scene.lit(self, probe: Probe, ground: Vector) -> Color {
+  match (@shot.lens, @projection) {
+    (:natural, :globe(globe, sun)) =>
+      light.sunlit(probe.color, ground, probe.slope, globe.from_view(sun))
+    (:natural, :map(_)) => light.hillshaded(probe.color, ground, probe.slope)
+    // The relief is gentle here, since a color that's too bright to show would change its hue.
+    (:ages, _) => light.hillshaded(probe.color * 0.92, ground, probe.slope * 0.3)
+    (:strain, _) => lens.strain_color(probe.color, @tide, ground, probe.blur)
   }
 }
 

@@ -1,10 +1,52 @@
 import ../moon/recipe { Recipe }
-import ../moon/timeline { Tick }
+import ../moon/strata { maker_of }
+import ../moon/timeline { Tick, end_of }
+import ./lens { Lens }
 import ./projection { Camera }
 
-test "the map's first and last columns are painted alike" (recipe: Recipe, tick: Tick, center: i8) {
-  bytes = paint_rows(Shot { recipe, tick, framing: :map(F64(center)) }, 15, 20, 0, 20)
+test "the map's two edges are painted alike" (recipe: Recipe, tick: Tick, center: i8, shown: Lens) {
+  bytes = paint_rows(Shot { recipe, tick, lens: shown, framing: :map(F64(center)) }, 15, 20, 0, 20)
   for row in bytes.chunks(4 * 15) { expect row[..4] == row[4 * 14..] }
+}
+
+test "the strain lens is orange just where the age's tide is stronger than the ice" {
+  shot = Shot { recipe: Recipe {}, tick: end_of(9), lens: :strain, framing: :map(0.0) }
+  (map, tide) = (FlatMap { center: 0.0, width: 720, height: 360 }, Tide.during(Recipe {}, 9))
+
+  // This row runs between two rings of marks.
+  var orange = 0
+  for column, pixel in paint_rows(shot, 720, 360, 130, 131).chunks(4) {
+    expect (pixel[0] > pixel[2]) == (tide.stretch_at(map.ground_at(column, 130)).amount > 40.0)
+    if pixel[0] > pixel[2] { orange += 1 }
+  }
+
+  expect 0 < orange < 720
+}
+
+test "the ages lens gives ground the hue of the age that made it" {
+  shot = Shot { recipe: Recipe {}, lens: :ages, framing: :map(0.0) }
+  (map, events) =
+    (FlatMap { center: 0.0, width: 4000, height: 2000 }, History.grow(Recipe {}).events)
+  var ages = Set<Int>()
+  for column, pixel in paint_rows(shot, 4000, 2000, 700, 701).chunks(4) {
+    // A pixel near the edge of a feature is a blend, so only those well inside one are compared.
+    maker = maker_of(events, map.ground_at(column, 700)) else continue
+    around = [
+      (column + 3997, 700),
+      (column + 3998, 700),
+      (column + 1, 700),
+      (column + 2, 700),
+      (column, 699),
+      (column, 701),
+    ]
+    if around.any(((x, y)) => maker_of(events, map.ground_at(x, y)) != maker) { continue }
+    color = lens.age_color(events[maker].age)
+    expect (F64(pixel[1]) / F64(pixel[0])).is_near(color.green / color.red, 0.09)
+    expect (F64(pixel[0]) > F64(pixel[2])) == (color.red > color.blue)
+    ages.add(events[maker].age)
+  }
+
+  expect ages.size >= 8
 }
 
 test "a picture is the same however it's cut into strips" {

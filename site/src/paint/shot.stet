@@ -1,5 +1,6 @@
 import ../moon/recipe { Recipe }
 import ../moon/timeline { Tick, last_tick }
+import ./lens { Lens }
 import ./projection { Camera }
 
 pub const usual_sun = -32
@@ -8,4 +9,4 @@ pub const usual_sun = -32
 pub type Framing = globe(Camera, sun: Int) | map(center: F64)
 
 // Everything that decides what a picture shows, apart from its size.
-pub data Shot { recipe: Recipe, framing: Framing, tick: Tick = last_tick }
+pub data Shot { recipe: Recipe, framing: Framing, tick: Tick = last_tick, lens: Lens = :natural }

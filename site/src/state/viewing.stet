@@ -1,5 +1,6 @@
 // How the moon is being looked at.
 import ../moon/sphere { wrap_longitude }
+import ../paint/lens { Lens }
 import ../paint/projection { Camera }
 import ../paint/shot { Shot, usual_sun }
 import ./making
@@ -15,16 +16,20 @@ pub var plate = Plate.globe
 pub var camera = Camera {}
 pub var map_center = 0.0
 pub var sun = usual_sun
+pub var lens = Lens.natural
 
 pub fn shot_of(wanted: Plate) -> Shot {
   Shot {
     recipe: making.recipe,
     tick: playback.tick,
+    lens: @lens,
     framing: if wanted is :globe { :globe(@camera, @sun) } else { :map(@map_center) },
   }
 }
 
 pub fn show_plate(wanted: Plate) { @plate = wanted }
+
+pub fn set_lens(wanted: Lens) { @lens = wanted }
 
 pub fn set_sun(degrees: Int) { @sun = degrees }
 

@@ -20,7 +20,7 @@ test "the map's edges match, wherever it's rolled to" {
 test "the sun lights the side that its slider names" {
   set_time_limit(120s)
   tab = open_moon("/?strain=0&impacts=0")
-  tab.type("Sun", "90")
+  tab.type("Sun on the portrait", "90")
   expect tab.is_visible("90° right")
   expect color_on_stage(tab, 0.75, 0.5).r > 140 and color_on_stage(tab, 0.25, 0.5).r < 30
 }
@@ -45,4 +45,14 @@ test "a drag turns the globe, and stops doing so when it's interrupted" {
   turned = column_on_stage(tab, 0.5)
   tab.point_at(css(".globe"), 200.0, 200.0)
   expect turned != before and column_on_stage(tab, 0.5) == turned
+}
+
+test "each lens recolors the stage, and shows its key" {
+  set_time_limit(120s)
+  tab = open_moon("/?strain=0&impacts=0")
+  tab.click("Ages")
+  expect tab.is_visible("The original shell is dark gray.") and color_on_stage(tab, 0.5, 0.5).b < 70
+  tab.click("Strain")
+  unstrained = color_on_stage(tab, 0.5, 0.5)
+  expect tab.is_visible("Holds") and unstrained.b > 2 * unstrained.r
 }
