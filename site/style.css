@@ -110,3 +110,15 @@ canvas { display: block; width: 100%; aspect-ratio: 2; contain: size }
 /* The notebook */
 
 .inset { flex: none; width: 100%; padding: 0; overflow: hidden; border-radius: 6px; background: var(--space); cursor: zoom-in }
+
+.chronicle { --gap: 0.65rem; outline: none }
+.chronicle header { display: flex; align-items: start; justify-content: space-between }
+.chronicle h2 { font: 500 1.25rem/1.25 var(--serif) }
+.chronicle header h2 { color: #3fe0bf }
+.chronicle h3 { margin-top: 0.4rem; font-size: 0.9rem; color: var(--muted-foreground) }
+.chronicle ol { margin: 0 -0.4rem; padding: 0; list-style: none }
+.chronicle li { margin: 0 }
+.chronicle li button { display: grid; grid-template-columns: 1.7rem 1fr auto; align-items: baseline; gap: 0.4rem; width: 100%; padding: 0.3rem 0.4rem; border-radius: 4px; text-align: left }
+.chronicle li button:hover { background: var(--line) }
+.turn { color: var(--rust); font-size: 0.85em; font-variant-numeric: tabular-nums }
+.crater .turn { color: var(--ice) }

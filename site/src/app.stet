@@ -1,4 +1,6 @@
 import site
+import ./state/choosing
+import ./ui/chronicle { Chronicle }
 import ./ui/forces { Forces }
 import ./ui/looks { Looks }
 import ./ui/stage { Inset, Stage }
@@ -7,7 +9,7 @@ import ./ui/time_bar { TimeBar }
 const config = site.Config { wasm: ["site/src/paint/render"] }
 
 view Page() {
-  <main class="observatory dark">
+  <main class="observatory dark" on.keydown.escape={choosing.clear()}>
     <header class="masthead">
       <h1>"The Cracked Ice Moon"</h1>
       <p>"Set three forces, and grow a globe whose scars tell its history."</p>
@@ -15,6 +17,6 @@ view Page() {
     <div class="controls"><Forces/><Looks/></div>
     <Stage/>
     <TimeBar/>
-    <aside class="notebook"><Inset/></aside>
+    <aside class="notebook"><Inset/><Chronicle/></aside>
   </main>
 }

@@ -51,7 +51,12 @@ fn choose_half_width(strain: F64, span: F64, edit rng: Rng) -> F64 {
 
 pub fn Crack.is_band(self) -> Bool { @half_width > band_half_width }
 
-pub fn Crack.width_km(self) -> F64 { 2.0 * @half_width * radius_km }
+// How far the banks parted halfway along, where that's greatest.
+pub fn Crack.width_km(self) -> F64 {
+  x = @course.first_x + @course.span() / 2.0
+  y = @course.y_at(x)
+  sphere.distance(@chart.lift(x, y - @half_width), @chart.lift(x, y + @half_width)) * radius_km
+}
 
 // Where a point is in relation to a crack. `gap` is half of the opening at that part of the crack,
 // `offset` is the signed distance from its middle, and `before` is where that ice used to be.

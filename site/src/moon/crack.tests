@@ -29,7 +29,7 @@ test "the two banks part by the width, and slide by the slip" {
   (south_x, south_y) = crack.chart.flatten(crack.carry(point_at(-0.0001, 0.0), 1.0))
   expect north_y.is_near(0.03, 1e-4) and south_y.is_near(-0.03, 1e-4)
   expect north_x.is_near(0.01, 1e-4) and south_x.is_near(-0.01, 1e-4)
-  expect crack.width_km() == 90.0
+  expect crack.width_km().is_near(90.0 / (1.0 + 0.015 * 0.015), 1e-9)
   expect crack.length_km().is_near(4.0 * (0.25).atan() * 1500.0, 0.1)
 }
 

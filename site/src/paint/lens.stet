@@ -19,6 +19,9 @@ const holding = rgb(0.3, 0.48, 0.72)
 const breaking = rgb(1.0, 0.76, 0.38)
 const far_past_breaking = rgb(0.95, 0.33, 0.2)
 
+// No lens uses this color for anything else.
+pub const highlight = rgb(0.0, 0.85, 0.68)
+
 const degrees_between_marks = 10.0
 
 pub fn age_color(age: Age) -> Color {

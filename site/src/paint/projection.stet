@@ -1,7 +1,7 @@
 // Which ground each pixel of a picture shows.
 import math { tau }
 import vectors { vec3 }
-import ../moon/sphere { Chart, Vector, point_at, wrap_longitude }
+import ../moon/sphere { Chart, Vector, latitude_of, longitude_of, point_at, wrap_longitude }
 
 pub const most_zoom = 8.0
 
@@ -22,6 +22,12 @@ pub fn Camera.moved(self, right: F64, down: F64, scale: F64) -> Camera {
     longitude: wrap_longitude(@longitude - right.to_degrees()),
     zoom: (@zoom * scale).clamp(1.0, most_zoom),
   }
+}
+
+// Goes that part of the way to being over `place`, the short way round.
+pub fn Camera.toward(self, place: Vector, part: F64) -> Camera {
+  (east, north) = (wrap_longitude(longitude_of(place) - @longitude), latitude_of(place) - @latitude)
+  @moved(-east.to_radians() * part, north.to_radians() * part, 1.0)
 }
 
 // A camera's view in a picture of a certain size. Positions are in pixels.

@@ -45,7 +45,15 @@ fn project(shot: Shot, width: Size, height: Size) -> Projection {
 }
 
 fn layers_of(shot: Shot) -> List<Layer> {
-  events_at(History.grow(shot.recipe), shot.tick).map(event => layer_for(event, shot))
+  var layers = events_at(History.grow(shot.recipe), shot.tick).map(event => layer_for(event, shot))
+  if shot.chosen is some(index) {
+    layers[index].tint = Tint { color: lens.highlight, amount: 0.8 }
+
+    // A thin crack needs its stain to stand out, but a crater's ejecta would blur its pieces.
+    layers[index].has_dust = layers[index].event.feature is :crack(_)
+  }
+
+  layers
 }
 
 fn layer_for(event: Event, shot: Shot) -> Layer {

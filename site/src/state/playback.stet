@@ -1,9 +1,10 @@
 // Which time is being shown.
 import ../moon/recipe { Age }
-import ../moon/timeline { Tick, age_at, end_of, events_at, last_tick, ticks_per_age }
+import ../moon/timeline { Tick, age_at, end_of, events_at, last_tick, ticks_per_age, turn_of }
 import ./making
 
 const ms_per_age = 1250.0
+const ms_per_replay = 2500.0
 
 data Run { to: Tick, ticks_per_ms: F64 }
 
@@ -27,6 +28,13 @@ pub fn play_or_pause() {
   if @is_playing { return pause() }
   if @tick == last_tick { @tick = 0 }
   @run = Run { to: last_tick, ticks_per_ms: F64(ticks_per_age) / ms_per_age }
+}
+
+// Goes back to an event, and plays just that one slowly.
+pub fn replay(index: Size) {
+  (start, end) = turn_of(making.history, index)
+  @tick = start + 1
+  @run = Run { to: end, ticks_per_ms: F64(end - start) / ms_per_replay }
 }
 
 task advance {

@@ -1,10 +1,14 @@
 // How the moon is being looked at.
-import ../moon/sphere { wrap_longitude }
+import ../moon/sphere { Vector, wrap_longitude }
+import ../paint/color { ramp }
 import ../paint/lens { Lens }
 import ../paint/projection { Camera }
 import ../paint/shot { Shot, usual_sun }
+import ./choosing
 import ./making
 import ./playback
+
+const ms_per_turn = 500.0
 
 pub table Plate | label: Str {
   globe         | "Portrait"
@@ -23,6 +27,7 @@ pub fn shot_of(wanted: Plate) -> Shot {
     recipe: making.recipe,
     tick: playback.tick,
     lens: @lens,
+    chosen: choosing.chosen,
     framing: if wanted is :globe { :globe(@camera, @sun) } else { :map(@map_center) },
   }
 }
@@ -33,6 +38,24 @@ pub fn set_lens(wanted: Lens) { @lens = wanted }
 
 pub fn set_sun(degrees: Int) { @sun = degrees }
 
-pub fn move_globe(right: F64, down: F64, scale: F64) { @camera = @camera.moved(right, down, scale) }
+pub fn move_globe(right: F64, down: F64, scale: F64) {
+  turn_to.stop()
+  @camera = @camera.moved(right, down, scale)
+}
+
+// Swings the globe round until `place` is in the middle.
+pub action turn_to(place: Vector) {
+  restart if running
+
+  from = @camera
+  began = await Window.next_frame()
+  var part = if Window.matches_media("(prefers-reduced-motion: reduce)") { 1.0 } else { 0.0 }
+  while part < 1.0 {
+    @camera = from.toward(place, part)
+    part = ramp(0.0, ms_per_turn, await Window.next_frame() - began)
+  }
+
+  @camera = from.toward(place, 1.0)
+}
 
 pub fn roll_map(degrees: F64) { @map_center = wrap_longitude(@map_center - degrees) }

@@ -10,7 +10,7 @@ import ../state/viewing { Plate }
 import ./picture { Picture }
 
 pub view Stage() {
-  <section class="stage">
+  <section id="stage" class="stage">
     <tabs.Tabs
       id="plates"
       aria-label="Pictures"

@@ -1,0 +1,48 @@
+// Puts an event into words.
+import ./history { Event }
+import ./recipe { Recipe }
+import ./sphere { Vector, distance, latitude_of, longitude_of, radius_km }
+import ./strata { follow }
+import ./tide { Tide, ice_strength }
+
+fn whole(number: F64) -> Int {
+  number.round().to_int() else panic("a measurement isn't a number")
+}
+
+fn km(length: F64) -> Text { "{whole(length).with_commas()} km" }
+
+fn place_in_words(place: Vector) -> Text {
+  (north, east) = (whole(latitude_of(place)), whole(longitude_of(place)))
+  latitude = if north < 0 { "{-north}°S" } else { "{north}°N" }
+  longitude = if east < 0 { "{-east}°W" } else { "{east}°E" }
+  "{latitude} {longitude}"
+}
+
+pub fn size_in_words(event: Event) -> Text {
+  match event.feature {
+    :crack(crack) => "{km(crack.length_km())} long"
+    :crater(crater) => "{km(crater.width_km())} wide"
+  }
+}
+
+pub fn birth_in_words(event: Event, recipe: Recipe) -> Text {
+  place = place_in_words(event.origin())
+  :crack(crack) =
+    event.feature else return "A comet struck at {place}, and dug a bowl {size_in_words(event)}."
+
+  // This is rounded up, so that a strain just past the ice's strength doesn't read as equal to it.
+  strain = whole(Tide.during(recipe, event.age).stretch_at(event.origin()).amount.ceil())
+  "At {place} the tide stretched the ice by {strain} ppm, past its strength of {ice_strength}. "
+    + "The crack ran {km(crack.length_km())}, and its banks spread {km(crack.width_km())} apart."
+}
+
+// Where an event's origin is after all of the later events.
+pub fn origin_now(events: [Event], index: Size) -> Vector {
+  follow(events[index + 1..], events[index].origin())
+}
+
+// This is none if the event's origin is still within a kilometer of where it was.
+pub fn journey_in_words(events: [Event], index: Size) -> Text? {
+  moved = distance(events[index].origin(), origin_now(events, index)) * radius_km
+  if moved < 1.0 { none } else { "Younger cracks have since moved that spot {km(moved)}." }
+}

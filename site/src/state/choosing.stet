@@ -1,0 +1,20 @@
+// The feature whose story is being read.
+import ../moon/recipe { Recipe }
+import ./making
+import ./playback
+
+// An index means nothing in another recipe's history.
+data Choice { recipe: Recipe, index: Size }
+
+var choice: Choice? = none
+
+// A feature isn't chosen at a time before it exists.
+pub live chosen: Size? = match @choice {
+  some(Choice { recipe, index }) if recipe == making.recipe and index < playback.events.size =>
+    index
+  else => none
+}
+
+pub fn choose(index: Size) { @choice = Choice { recipe: making.recipe, index } }
+
+pub fn clear() { @choice = none }

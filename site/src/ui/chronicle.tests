@@ -1,0 +1,76 @@
+import test_tabs { BrowserTab, css, open_tab, wait }
+import ../driving { color_on_stage }
+import ../moon/history { History }
+import ../moon/recipe { Recipe }
+import ../moon/strata { crossers_of }
+
+with test_tabs
+
+// This moon's fifth event is a crater at 7.8°N 157.7°W, whose radius is 0.071 of the moon's.
+fn open_cratered_moon() -> BrowserTab {
+  tab = open_tab("/?moon=6&strain=0&impacts=2")
+  tab.set_frame_rate(4)
+  tab.type("Age", "3")
+  tab
+}
+
+fn is_marked(tab: BrowserTab, x: F64, y: F64) -> Bool {
+  color = color_on_stage(tab, x, y)
+  color.g > 3 * color.r
+}
+
+test "an event in the list opens its story, and the globe turns to mark it" {
+  set_time_limit(120s)
+  tab = open_cratered_moon()
+  expect tab.texts(css(".chronicle li"))
+    == ["5 Galos Crater 213 km wide", "6 Isan Crater 117 km wide"]
+  tab.click("5 Galos Crater 213 km wide")
+  expect tab.texts(css(".chronicle p"))
+    == ["Event 5 of 48, in age 3", "A comet struck at 8°N 158°W, and dug a bowl 213 km wide."]
+  wait(1s)
+
+  // The globe's radius is 0.45 of the stage's width, so the crater's is 0.032.
+  expect is_marked(tab, 0.472, 0.5)
+    and is_marked(tab, 0.528, 0.5)
+    and not is_marked(tab, 0.536, 0.5)
+  tab.press("escape")
+  expect tab.is_visible("What happened in age 3") and not is_marked(tab, 0.5, 0.5)
+}
+
+test "watching an event goes back to it and stops there, even if it's asked for twice" {
+  set_time_limit(120s)
+  tab = open_cratered_moon()
+  tab.click("5 Galos Crater 213 km wide")
+  tab.type("Age", "20")
+  tab.click("Watch it happen")
+  tab.click("Watch it happen")
+  wait(5s)
+  expect tab.is_visible("0 cracks and 5 craters") and tab.is_visible("Play")
+  expect tab.texts(css(".chronicle h2")) == ["Galos Crater"]
+}
+
+test "a story closes before its event, and on another moon" {
+  tab = open_cratered_moon()
+  tab.click("5 Galos Crater 213 km wide")
+  tab.type("Age", "0")
+  expect tab.texts(css(".chronicle h2")) == ["The unmarked shell"]
+  tab.type("Age", "9")
+  expect tab.texts(css(".chronicle h2")) == ["Galos Crater"]
+  tab.type("Impacts", "3")
+  expect tab.texts(css(".chronicle h2")) == ["What happened in age 9"]
+  tab.type("Impacts", "0")
+  expect tab.has_text(css(".chronicle"), "A quiet age.")
+}
+
+test "an old crack lists the younger ones that cross it, and the counts match the history" {
+  events = History.grow(Recipe { impacts: 0 }).events
+  tab = open_tab("/?impacts=0")
+  tab.type("Age", "1")
+  in_first_age = events.count(event => event.age == 1)
+  expect tab.count(css(".chronicle li")) == in_first_age
+  expect tab.attribute(css(".track g:nth-of-type(2) .cracks"), "height") == "{in_first_age}"
+  tab.click(css(".chronicle li:nth-of-type(2) button"))
+  tab.type("Age", "24")
+  expect tab.is_visible("{events.size} cracks and 0 craters") and tab.is_visible("Crossed since by")
+  expect tab.texts(css(".chronicle .turn")) == crossers_of(events, 1).map(index => "{index + 1}")
+}
