@@ -1,4 +1,5 @@
 import site
+import widgets/toasts
 import ./state/choosing
 import ./ui/chronicle { Chronicle }
 import ./ui/forces { Forces }
@@ -18,5 +19,6 @@ view Page() {
     <Stage/>
     <TimeBar/>
     <aside class="notebook"><Inset/><Chronicle/></aside>
+    <toasts.ToastList/>
   </main>
 }

@@ -1,7 +1,6 @@
 // Reads the ground as a geologist would, by undoing its events from the youngest to the oldest.
 import math { tau }
 import ./crack { Crack }
-import ./crater { Crater }
 import ./history { Event }
 import ./sphere { Chart, Vector, distance }
 
@@ -65,7 +64,7 @@ pub fn follow(events: [Event], point: Vector) -> Vector {
 pub fn crossers_of(events: [Event], index: Size) -> List<Size> {
   var outline = match events[index].feature {
     :crack(crack) => crack.line()
-    :crater(crater) => rim_of(crater)
+    :crater(crater) => circle_round(crater.center, crater.radius)
   }
 
   var crossers = List<Size>()
@@ -78,11 +77,11 @@ pub fn crossers_of(events: [Event], index: Size) -> List<Size> {
   crossers
 }
 
-fn rim_of(crater: Crater) -> List<Vector> {
-  chart = Chart.upright(crater.center)
+fn circle_round(center: Vector, radius: F64) -> List<Vector> {
+  chart = Chart.upright(center)
   List.filled_by(33, i => {
     angle = tau * F64(i) / 32.0
-    chart.lift(crater.radius * angle.cos(), crater.radius * angle.sin())
+    chart.lift(radius * angle.cos(), radius * angle.sin())
   })
 }
 
@@ -95,4 +94,16 @@ fn crosses(crack: Crack, outline: [Vector]) -> Bool {
   }
 
   false
+}
+
+// The maker of the ground at `point`. If that's the original shell, it's that of the nearest ground
+// within `tolerance`, since a thin crack is hard to point at.
+pub fn maker_near(events: [Event], point: Vector, tolerance: F64) -> Int? {
+  for ring in 0..=8 {
+    for place in circle_round(point, tolerance * F64(ring) / 8.0) {
+      if maker_of(events, place) is some(index) { return index }
+    }
+  }
+
+  none
 }

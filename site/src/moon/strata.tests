@@ -32,3 +32,8 @@ test "a band that's half open is half as wide" {
   events = [Event { ..band(), growth: 0.5 }]
   expect maker_of(events, north_by(0.014)) == 0 and maker_of(events, north_by(0.016)) is none
 }
+
+test "a near miss finds a feature, and a wide one doesn't" {
+  expect maker_near([band()], north_by(0.04), 0.02) == 0
+  expect maker_near([band()], north_by(0.06), 0.02) is none
+}

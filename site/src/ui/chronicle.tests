@@ -74,3 +74,28 @@ test "an old crack lists the younger ones that cross it, and the counts match th
   expect tab.is_visible("{events.size} cracks and 0 craters") and tab.is_visible("Crossed since by")
   expect tab.texts(css(".chronicle .turn")) == crossers_of(events, 1).map(index => "{index + 1}")
 }
+
+fn click_stage(tab: BrowserTab, x: F64, y: F64) {
+  box = tab.bounding_box(css(".frame canvas"))
+  tab.point_at(css(".frame canvas"), x * box.width, y * box.height)
+  tab.pointer_down()
+  tab.pointer_up()
+}
+
+test "a click on the map or the globe picks the feature that's painted there" {
+  set_time_limit(120s)
+  tab = open_cratered_moon()
+  tab.click("5 Galos Crater 213 km wide")
+  wait(1s)
+  click_stage(tab, 0.01, 0.5)
+  expect tab.texts(css(".chronicle h2")) == ["What happened in age 3"]
+  click_stage(tab, 0.52, 0.5)
+  expect tab.texts(css(".chronicle h2")) == ["Galos Crater"]
+
+  tab.click(css("[role=tab]", text: "Flat map"))
+  (x, y) = ((180.0 - 157.7) / 360.0, (90.0 - 7.8) / 180.0)
+  click_stage(tab, x + 0.05, y)
+  expect tab.has_text(css(".toasts"), "That's the original shell") and not is_marked(tab, x, y)
+  click_stage(tab, x, y)
+  expect tab.texts(css(".chronicle h2")) == ["Galos Crater"] and is_marked(tab, x, y)
+}

@@ -2,12 +2,18 @@
 import extra/gestures { Motion }
 import extra/zoomable/buttons
 import widgets/tabs
+import widgets/toasts
+import ../moon/sphere { Vector }
+import ../moon/strata { maker_near }
 import ../moon/tally { Tally }
-import ../paint/projection { most_zoom }
+import ../paint/projection { FlatMap, Globe, most_zoom }
+import ../state/choosing
 import ../state/making
 import ../state/playback
 import ../state/viewing { Plate }
 import ./picture { Picture }
+
+const tolerance_pixels = 8.0
 
 pub view Stage() {
   <section id="stage" class="stage">
@@ -46,11 +52,35 @@ view Viewport(plate: Plate) {
     on.pointermove={
       if @pointers.move(event) is some(motion) { follow(motion, event.width, event.height) }
     }
-    on.pointerup={@pointers.lift(event)}
+    on.pointerup={if @pointers.lift(event) { choose_under(event) }}
     on.pointercancel={@pointers.cancel(event)}
     on.wheel={turn_wheel(event)}
     on.keydown={press_key(event)}
   />
+}
+
+fn choose_under(event: PointerEvent) {
+  choosing.clear()
+  (place, pixel_size) = ground_under(event) else return
+  match maker_near(playback.events, place, tolerance_pixels * pixel_size) {
+    some(index) => choosing.choose(index)
+    none => toasts.show("That's the original shell, older than every scar.", duration: 3s)
+  }
+}
+
+// The ground that's pointed at, and the size of a pixel there. It's none in the sky.
+fn ground_under(event: PointerEvent) -> (Vector, F64)? {
+  if viewing.plate is :globe {
+    globe = Globe(viewing.camera, event.width, event.height)
+    return (try globe.ground_at(event.x, event.y), 1.0 / globe.radius)
+  }
+
+  (width, height) = (event.width.to_int_clamped(2), event.height.to_int_clamped(1))
+  map = FlatMap { center: viewing.map_center, width, height }
+  (
+    map.ground_at(event.x.to_int_clamped(0, width - 1), event.y.to_int_clamped(0, height - 1)),
+    map.pixel_size(),
+  )
 }
 
 fn follow(motion: Motion, width: F64, height: F64) {
