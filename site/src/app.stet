@@ -3,6 +3,7 @@ import widgets/toasts
 import ./state/choosing
 import ./ui/chronicle { Chronicle }
 import ./ui/forces { Forces }
+import ./ui/keepsakes { Keepsakes }
 import ./ui/looks { Looks }
 import ./ui/stage { Inset, Stage }
 import ./ui/time_bar { TimeBar }
@@ -15,7 +16,7 @@ view Page() {
       <h1>"The Cracked Ice Moon"</h1>
       <p>"Set three forces, and grow a globe whose scars tell its history."</p>
     </header>
-    <div class="controls"><Forces/><Looks/></div>
+    <div class="controls"><Forces/><Looks/><Keepsakes/></div>
     <Stage/>
     <TimeBar/>
     <aside class="notebook"><Inset/><Chronicle/></aside>

@@ -33,7 +33,9 @@ task write_address {
   restart on @recipe
 
   await sleep(200ms)
-  if @recipe == recipe_in_address() { return }
-  Recipe { seed, strain, impacts, drift } = @recipe
-  router.replace("?moon={seed}&strain={strain}&impacts={impacts}&drift={drift}")
+  if @recipe != recipe_in_address() { router.replace(address_of(@recipe)) }
+}
+
+pub fn address_of(shown: Recipe) -> Href {
+  "?moon={shown.seed}&strain={shown.strain}&impacts={shown.impacts}&drift={shown.drift}"
 }
