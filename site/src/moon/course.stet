@@ -7,6 +7,9 @@ import ./tide { Tide, ice_strength }
 // The tip takes its heading from the tide at the start of each leg.
 const step = 0.00625
 const steps_per_leg = 4
+
+// Unless the tide stops it sooner, a tip meets thicker ice somewhere in this range.
+const fewest_legs = 6
 const most_legs = 64
 
 // A crack's tip concentrates the strain, so it runs on through ice that it couldn't have begun in.
@@ -36,7 +39,7 @@ pub fn Course.trace(tide: Tide, chart: Chart, edit rng: Rng) -> Course {
 fn run(tide: Tide, chart: Chart, stride: F64, arc_steps: Int?, edit rng: Rng) -> List<F64> {
   var ys = List.filled(steps_per_leg, 0.0)
   var y = 0.0
-  for _ in 1..most_legs {
+  for _ in 1..rng.between(fewest_legs, most_legs) {
     slope = slope_across_stretch(tide, chart, stride * F64(ys.size), y) else break
     veer = leg_jitter * (2.0 * rng.float() - 1.0)
     for _ in 0..steps_per_leg {

@@ -51,7 +51,7 @@ fn choose_half_width(strain: F64, span: F64, edit rng: Rng) -> F64 {
 
 pub fn Crack.is_band(self) -> Bool { @half_width > band_half_width }
 
-// How far the banks parted halfway along, where that's greatest.
+// How far the banks parted halfway along.
 pub fn Crack.width_km(self) -> F64 {
   x = @course.first_x + @course.span() / 2.0
   y = @course.y_at(x)

@@ -18,7 +18,7 @@ test "ice that's stretched exactly to its strength holds" {
 test "ice that's stretched from north to south cracks from east to west" (seed: u32) {
   var rng = random.new(seed)
   crack = Crack.open(polar_tide(100.0), point_at(35.0, 0.0), 0, edit rng) else panic("it held")
-  expect crack.length_km() > 2000.0
+  expect crack.length_km() > 445.0  // The shortest has twelve legs of 37.5 km.
   expect crack.line().all(point => sphere.latitude_of(point).is_near(35.0, 5.0))
   expect crack.slip == 0.0
 }

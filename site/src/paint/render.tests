@@ -1,4 +1,5 @@
 import ../moon/recipe { Recipe }
+import ../moon/sphere { Chart }
 import ../moon/strata { maker_of }
 import ../moon/timeline { Tick, end_of }
 import ./lens { Lens }
@@ -23,23 +24,26 @@ test "the strain lens is orange just where the age's tide is stronger than the i
   expect 0 < orange < 720
 }
 
+// A pixel is a blend if it's near an edge, or if even the hair-thin tip of a crack runs through it.
+fn sole_maker(events: [Event], place: Vector, pixel_size: F64) -> Int? {
+  maker = try maker_of(events, place)
+  chart = Chart.upright(place)
+  for step in -16..=16 {
+    away = pixel_size * F64(step) / 16.0
+    if maker_of(events, chart.lift(away, 0.0)) != maker { return none }
+    if maker_of(events, chart.lift(0.0, away)) != maker { return none }
+  }
+
+  maker
+}
+
 test "the ages lens gives ground the hue of the age that made it" {
   shot = Shot { recipe: Recipe {}, lens: :ages, framing: :map(0.0) }
   (map, events) =
     (FlatMap { center: 0.0, width: 4000, height: 2000 }, History.grow(Recipe {}).events)
   var ages = Set<Int>()
   for column, pixel in paint_rows(shot, 4000, 2000, 700, 701).chunks(4) {
-    // A pixel near the edge of a feature is a blend, so only those well inside one are compared.
-    maker = maker_of(events, map.ground_at(column, 700)) else continue
-    around = [
-      (column + 3997, 700),
-      (column + 3998, 700),
-      (column + 1, 700),
-      (column + 2, 700),
-      (column, 699),
-      (column, 701),
-    ]
-    if around.any(((x, y)) => maker_of(events, map.ground_at(x, y)) != maker) { continue }
+    maker = sole_maker(events, map.ground_at(column, 700), map.pixel_size()) else continue
     color = lens.age_color(events[maker].age)
     expect (F64(pixel[1]) / F64(pixel[0])).is_near(color.green / color.red, 0.09)
     expect (F64(pixel[0]) > F64(pixel[2])) == (color.red > color.blue)
