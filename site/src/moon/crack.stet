@@ -67,7 +67,7 @@ pub fn Bank.is_inside(self) -> Bool { @offset.abs() < @gap }
 
 // Undoes the crack for one point, or gives none if it's out of reach. `opening` runs from 0 for a
 // crack that's still shut to 1 for one that has finished.
-pub fn Crack.bank_at(self, point: Vector, opening: F64) -> Bank? {
+pub inline fn Crack.bank_at(self, point: Vector, opening: F64) -> Bank? {
   (x, y) = @chart.flatten(point)
   if not @course.spans(x) { return none }
   offset = y - @course.y_at(x)

@@ -5,17 +5,17 @@ import ../paint/shot { Shot }
 import ./darkroom { develop }
 
 const most_pixels = 3_500_000.0
-const fewest_draft_pixels = 40_000.0
+const fewest_draft_pixels = 14_000.0
 const most_draft_pixels = 600_000.0
-const draft_ms = 45.0
 const pause_before_sharpening = 90ms
 
 data Order { shot: Shot, width: Size, height: Size }
 
-pub view Picture(shot: Shot, ...canvas) {
+// `draft_ms` is how long a draft should take.
+pub view Picture(shot: Shot, draft_ms: F64 = 55.0, ...canvas) {
   var size: (Size, Size)? = none
   var finished: Order? = none
-  var draft_pixels = 120_000.0
+  var draft_pixels = 2500.0 * draft_ms
   live order = @size.map(((width, height)) => Order { shot, width, height })
 
   fn measure(canvas: HTMLCanvasElement) {

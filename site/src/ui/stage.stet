@@ -116,6 +116,7 @@ pub view Inset() {
   >
     <Picture
       key={@other.name}
+      draft_ms={6.0}
       aria-label="Small {@other.label.lower_ascii()}"
       shot={viewing.shot_of(@other)}
     />
