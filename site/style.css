@@ -47,14 +47,25 @@
 .slider input, .slider small { grid-column: 1 / -1; width: 100%; margin: 0 }
 .slider .reading { color: var(--ice); font-variant-numeric: tabular-nums }
 .presets { display: grid; grid-template-columns: 1fr 1fr; gap: 0.4rem }
-.presets [aria-pressed="true"] { border-color: var(--ice); color: var(--ice) }
+.presets [aria-pressed="true"] { box-shadow: inset 0 0 0 1px var(--ice); color: var(--ice) }
 .controls > * + * { padding-top: 1rem; border-top: 1px solid var(--line) }
 .looks .segmented { display: flex; width: 100% }
 .looks .segmented button { flex: 1 }
+.keepsakes { display: grid; grid-template-columns: 1fr 1fr; gap: 0.4rem }
+.keepsakes .ghost { grid-column: 1 / -1 }
+.controls .stack > button { width: 100% }
 
 /* These colors are the ones in paint/lens.stet. */
 .key { display: flex; flex-wrap: wrap; justify-content: space-between; gap: 0.15rem }
-.key::before { content: ""; width: 100%; height: 0.5rem; border-radius: 1rem; background: var(--ramp) }
+
+.key::before {
+  content: "";
+  width: 100%;
+  height: 0.5rem;
+  border-radius: 1rem;
+  background: var(--ramp);
+}
+
 .key small { width: 100% }
 .key-ages { --ramp: linear-gradient(to right, #5445bf, #e65973, #ffeb66) }
 .key-strain { --ramp: linear-gradient(to right, #2e496e, #4d7ab8 40%, #ffc261 40%, #f25433) }
@@ -68,18 +79,59 @@
   background: var(--space);
 }
 
-.frame { position: absolute; inset: 0; display: grid; place-items: center; padding: 0; container-type: size }
+.frame {
+  position: absolute;
+  inset: 0;
+  display: flex;
+  flex-direction: column;
+  align-items: center;
+  justify-content: center;
+  padding: 0;
+  container-type: size;
+}
+
 canvas { display: block; width: 100%; aspect-ratio: 2; contain: size }
 .frame .globe { height: 100cqh; aspect-ratio: auto }
 
-.stage hgroup { position: absolute; z-index: 1; inset: auto auto 0.9rem 1.1rem; pointer-events: none; text-shadow: 0 0 6px #000, 0 1px 2px #000 }
+.stage hgroup {
+  position: absolute;
+  z-index: 1;
+  inset: auto auto 0.5rem 0.5rem;
+  padding: 0.3rem 0.6rem;
+  border-radius: 6px;
+  background: #04060bb3;
+  pointer-events: none;
+}
+
 .stage h2 { font: italic 400 2rem/1.1 var(--serif) }
 .stage hgroup p { margin: 0; color: #c3cedb; font-variant-numeric: tabular-nums }
 
-.stage [role="tablist"] { position: absolute; z-index: 1; inset: 0.7rem auto auto 0.7rem; padding-inline: 0.6rem; border-radius: 6px; background: #04060bcc }
+.stage [role="tablist"] {
+  position: absolute;
+  z-index: 1;
+  inset: 0.7rem auto auto 0.7rem;
+  padding-inline: 0.6rem;
+  border-radius: 6px;
+  background: #04060bcc;
+}
+
 .frame canvas { cursor: grab; touch-action: none; outline-offset: -2px }
 .frame canvas:active { cursor: grabbing }
-.frame .map { width: min(100cqw, 200cqh); touch-action: pan-y }
+.frame .map, .meridians { width: min(100cqw, 200cqh - 18rem) }
+.frame .map { touch-action: pan-y }
+
+.hint, .meridians { margin: 0; font-size: 0.8rem; color: var(--muted-foreground) }
+.hint { position: absolute; inset: 0.8rem 1rem auto auto; pointer-events: none }
+
+.meridians {
+  display: grid;
+  grid-template-columns: 1fr 2fr 2fr 2fr 1fr;
+  padding: 0.3rem;
+  text-align: center;
+}
+
+.meridians :first-child { text-align: left }
+.meridians :last-child { text-align: right }
 
 /* The time bar */
 
@@ -94,22 +146,58 @@ canvas { display: block; width: 100%; aspect-ratio: 2; contain: size }
 }
 
 .time-bar button { flex: none; width: 9.2rem }
-.age { flex: none; width: 6rem; text-align: right; white-space: nowrap; color: var(--muted-foreground) }
+
+.age {
+  flex: none;
+  width: 6rem;
+  text-align: right;
+  white-space: nowrap;
+  color: var(--muted-foreground);
+}
+
 .age strong { font: 1.4rem var(--serif); color: var(--foreground) }
 
 /* The slider reaches up over the chart, so that a press on a bar goes to its age. */
 .track { position: relative; flex: 1; min-width: 0 }
-.track input { position: relative; display: block; box-sizing: content-box; width: 100%; height: 1.25rem; min-height: 0; margin: 0; padding: 2.2rem 0 0; background: none; cursor: pointer }
+
+.track input {
+  position: relative;
+  display: block;
+  box-sizing: content-box;
+  width: 100%;
+  height: 1.25rem;
+  min-height: 0;
+  margin: 0;
+  padding: 2.2rem 0 0;
+  background: none;
+  cursor: pointer;
+}
 
 /* Each bar's middle is over the middle of the slider's 16px thumb. */
-.track svg { --age: calc((100% - 16px) / 24); position: absolute; left: calc(8px - var(--age) / 2); width: calc(25 * var(--age)); max-width: none; height: 2.1rem }
+.track svg {
+  --age: calc((100% - 16px) / 24);
+  position: absolute;
+  left: calc(8px - var(--age) / 2);
+  width: calc(25 * var(--age));
+  max-width: none;
+  height: 2.1rem;
+}
+
 .track .cracks { fill: var(--rust) }
 .track .craters { fill: var(--ice) }
 .track .future { opacity: 0.22 }
 
 /* The notebook */
 
-.inset { flex: none; width: 100%; padding: 0; overflow: hidden; border-radius: 6px; background: var(--space); cursor: zoom-in }
+.inset {
+  flex: none;
+  width: 100%;
+  padding: 0;
+  overflow: hidden;
+  border-radius: 6px;
+  background: var(--space);
+  cursor: zoom-in;
+}
 
 .chronicle { --gap: 0.65rem; outline: none }
 .chronicle header { display: flex; align-items: start; justify-content: space-between }
@@ -118,7 +206,55 @@ canvas { display: block; width: 100%; aspect-ratio: 2; contain: size }
 .chronicle h3 { margin-top: 0.4rem; font-size: 0.9rem; color: var(--muted-foreground) }
 .chronicle ol { margin: 0 -0.4rem; padding: 0; list-style: none }
 .chronicle li { margin: 0 }
-.chronicle li button { display: grid; grid-template-columns: 1.7rem 1fr auto; align-items: baseline; gap: 0.4rem; width: 100%; padding: 0.3rem 0.4rem; border-radius: 4px; text-align: left }
+
+.chronicle li button {
+  display: grid;
+  grid-template-columns: 1.7rem 1fr auto;
+  align-items: baseline;
+  gap: 0.4rem;
+  width: 100%;
+  padding: 0.3rem 0.4rem;
+  border-radius: 4px;
+  text-align: left;
+}
+
 .chronicle li button:hover { background: var(--line) }
 .turn { color: var(--rust); font-size: 0.85em; font-variant-numeric: tabular-nums }
 .crater .turn { color: var(--ice) }
+
+/* Smaller screens, where the page scrolls and the stage has the whole width */
+
+@media (width < 68rem) {
+  .observatory {
+    grid-template:
+      "masthead masthead" auto
+      "stage    stage" clamp(24rem, 70svh, 100vw + 5rem)
+      "timeline timeline" auto
+      "controls notebook" auto / minmax(0, 1fr) minmax(0, 1fr);
+    height: auto;
+  }
+
+  .masthead { padding-block: 0.9rem }
+  .stage, .time-bar { border-inline: 0 }
+  .time-bar { border-bottom-width: 1px }
+}
+
+@media (width < 40rem) {
+  .observatory {
+    grid-template:
+      "masthead" auto
+      "stage" calc(100vw + 5rem)
+      "timeline" auto
+      "controls" auto
+      "notebook" auto / minmax(0, 1fr);
+  }
+
+  /* A story is read beside its feature, so it moves up above the controls. */
+  .observatory:has(.chronicle header) {
+    grid-template-areas: "masthead" "stage" "timeline" "notebook" "controls";
+  }
+
+  .observatory:has(.chronicle header) .inset, .hint { display: none }
+  .time-bar { flex-wrap: wrap; justify-content: space-between; gap: 0.5rem }
+  .track { flex-basis: 100%; order: -1 }
+}

@@ -36,3 +36,19 @@ test "a preset sets the forces, and another moon keeps them" {
   expect tab.texts(css("[aria-label=Forces] .reading")) == ["44 ppm", "12 per age", "10° per age"]
   expect tab.texts(css(".presets [aria-pressed=true]")) == ["Battered"]
 }
+
+test "the page fits a phone and a tablet" {
+  tab = open_tab("/?strain=0")
+  for width in [320, 390, 800, 1100] {
+    tab.resize(width, 800)
+    expect not tab.overflows_horizontally(css("html"))
+    expect tab.bounding_box(css(".globe")).width >= 320.0
+  }
+}
+
+test "nothing that's done at random breaks the page" {
+  set_time_limit(5m)
+  tab = open_tab("/")
+  tab.set_frame_rate(2)
+  tab.run_random_steps(30)
+}

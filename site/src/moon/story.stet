@@ -1,7 +1,7 @@
 // Puts an event into words.
 import ./history { Event }
 import ./recipe { Recipe }
-import ./sphere { Vector, distance, latitude_of, longitude_of, radius_km }
+import ./sphere { Vector, distance, latitude_of, longitude_of, radius_km, wrap_longitude }
 import ./strata { follow }
 import ./tide { Tide, ice_strength }
 
@@ -11,11 +11,15 @@ fn whole(number: F64) -> Int {
 
 fn km(length: F64) -> Text { "{whole(length).with_commas()} km" }
 
+pub fn longitude_in_words(longitude: F64) -> Text {
+  east = whole(wrap_longitude(longitude))
+  if east % 180 == 0 { "{east.abs()}°" } else if east < 0 { "{-east}°W" } else { "{east}°E" }
+}
+
 fn place_in_words(place: Vector) -> Text {
-  (north, east) = (whole(latitude_of(place)), whole(longitude_of(place)))
+  north = whole(latitude_of(place))
   latitude = if north < 0 { "{-north}°S" } else { "{north}°N" }
-  longitude = if east < 0 { "{-east}°W" } else { "{east}°E" }
-  "{latitude} {longitude}"
+  "{latitude} {longitude_in_words(longitude_of(place))}"
 }
 
 pub fn size_in_words(event: Event) -> Text {

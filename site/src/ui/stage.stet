@@ -4,9 +4,10 @@ import extra/zoomable/buttons
 import widgets/tabs
 import widgets/toasts
 import ../moon/sphere { Vector }
+import ../moon/story { longitude_in_words }
 import ../moon/strata { maker_near }
 import ../moon/tally { Tally }
-import ../paint/projection { FlatMap, Globe, most_zoom }
+import ../paint/projection { Camera, FlatMap, Globe, most_zoom }
 import ../state/choosing
 import ../state/making
 import ../state/playback
@@ -28,7 +29,13 @@ pub view Stage() {
     </tabs.Tabs>
     <tabs.Panel id="plates" class="frame">
       <Viewport key={viewing.plate.name} plate={viewing.plate}/>
+      if viewing.plate is :map { <Meridians/> }
     </tabs.Panel>
+    if viewing.plate is :map {
+      <p class="hint">"Drag sideways. The two edges are the same ground."</p>
+    } else if viewing.camera == Camera {} {
+      <p class="hint">"Drag to turn, and scroll or pinch to zoom."</p>
+    }
     <hgroup><h2>{making.name}</h2><p>{Tally.of(playback.events).in_words()}</p></hgroup>
     if viewing.plate is :globe {
       <buttons.Buttons
@@ -38,6 +45,14 @@ pub view Stage() {
       />
     }
   </section>
+}
+
+view Meridians() {
+  <p class="meridians">
+    for quarter in -2..=2 {
+      <span>{longitude_in_words(viewing.map_center + 90.0 * F64(quarter))}</span>
+    }
+  </p>
 }
 
 view Viewport(plate: Plate) {

@@ -13,6 +13,9 @@ test "the map's edges match, wherever it's rolled to" {
   tab.pointer_down()
   tab.point_at(css(".map"), 237.0, 100.0)
   tab.pointer_up()
+
+  // That's 137 of the map's 675 pixels, or 73 degrees.
+  expect tab.texts(css(".meridians span")) == ["107°E", "163°W", "73°W", "17°E", "107°E"]
   rolled = column_on_stage(tab, 0.0)
   expect rolled == column_on_stage(tab, 1.0) and rolled != edge
 }
