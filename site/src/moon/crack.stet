@@ -45,8 +45,8 @@ pub fn Crack.open(tide: Tide, origin: Vector, drift: Drift, edit rng: Rng) -> Cr
 // Most cracks stay thin. A few spread wide, and more so the further the ice was past breaking.
 fn choose_half_width(strain: F64, span: F64, edit rng: Rng) -> F64 {
   excess = (strain / ice_strength - 1.0).sqrt()
-  spread = if rng.chance(0.2) { 0.014 + 0.034 * rng.float() } else { 0.004 * rng.float() }
-  min(thinnest_half_width + spread * excess, min(widest_half_width, span * 0.025))
+  spread = if rng.chance(0.26) { 0.014 + 0.034 * rng.float() } else { 0.004 * rng.float() }
+  min(thinnest_half_width + spread * excess, min(widest_half_width, span * 0.032))
 }
 
 pub fn Crack.is_band(self) -> Bool { @half_width > band_half_width }
