@@ -75,6 +75,7 @@ view Entry(index: Size, detail: Str) {
 fn visit(index: Size) {
   choosing.choose(index)
   viewing.turn_to(story.origin_now(playback.events, index))
+  Window.scroll_into_view("stage")
 }
 
 fn watch(index: Size) {

@@ -99,3 +99,11 @@ test "a click on the map or the globe picks the feature that's painted there" {
   click_stage(tab, x, y)
   expect tab.texts(css(".chronicle h2")) == ["Galos Crater"] and is_marked(tab, x, y)
 }
+
+test "on a phone, picking an event brings the moon back into view" {
+  tab = open_cratered_moon()
+  tab.resize(390, 700)
+  tab.click("5 Galos Crater 213 km wide")
+  wait(1s)
+  expect tab.bounding_box(css(".stage")).y > -1.0
+}

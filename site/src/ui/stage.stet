@@ -127,7 +127,10 @@ pub view Inset() {
   <button
     class="plain inset"
     aria-label="Enlarge the {@other.label.lower_ascii()}"
-    on.click={viewing.show_plate(@other)}
+    on.click={
+      viewing.show_plate(@other)
+      Window.scroll_into_view("stage")
+    }
   >
     <Picture
       key={@other.name}
