@@ -4,7 +4,7 @@ import ./crack { Crack }
 import ./crater { Crater }
 import ./recipe { Age, Recipe, last_age }
 import ./sphere { Vector, random_point }
-import ./tide { Tide, ice_strength }
+import ./tide { Tide, ice_strength, strain_stays_within_recipe }
 
 // This many weak spots are tried by the tide in each age.
 const flaws_per_age = 22
@@ -106,4 +106,13 @@ pub fn History.count_through(self, age: Int) -> Size {
   claim every i in 0..@events.size { (i < result) == (@events[i].age <= age) }
 
   @events.find_where(event => event.age > age) else @events.size
+}
+
+pub proof fn weak_tide_cracks_nothing(history: History, index: Size) {
+  require index < history.events.size, history.recipe.strain <= 40
+
+  claim history.events[index].feature is :crater(_)
+
+  event = history.events[index]
+  strain_stays_within_recipe(history.recipe, event.age, event.origin())
 }

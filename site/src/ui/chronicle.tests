@@ -3,6 +3,7 @@ import ../driving { color_on_stage }
 import ../moon/history { History }
 import ../moon/recipe { Recipe }
 import ../moon/strata { crossers_of }
+import ../moon/tide { Tide }
 
 with test_tabs
 
@@ -106,4 +107,28 @@ test "on a phone, picking an event brings the moon back into view" {
   tab.click("5 Galos Crater 213 km wide")
   wait(1s)
   expect tab.bounding_box(css(".stage")).y > -1.0
+}
+
+test "the ground follows a drag" {
+  set_time_limit(120s)
+  tab = open_cratered_moon()
+  tab.click("5 Galos Crater 213 km wide")
+  wait(1s)
+  box = tab.bounding_box(css(".globe"))
+  tab.point_at(css(".globe"), 0.5 * box.width, 0.5 * box.height)
+  tab.pointer_down()
+  tab.point_at(css(".globe"), 0.4 * box.width, 0.58 * box.height)
+  tab.pointer_up()
+  expect is_marked(tab, 0.4, 0.58) and not is_marked(tab, 0.5, 0.5)
+}
+
+test "the band that's painted is the one whose story is told" {
+  set_time_limit(120s)
+  tab = open_tab("/")
+  tab.set_frame_rate(4)
+  tab.click(css(".chronicle button", showing: "Aduin Band"))
+  wait(1s)
+  expect is_marked(tab, 0.5, 0.5)
+  strain = Tide.during(Recipe {}, 24).stretch_at(History.grow(Recipe {}).events[281].origin())
+  expect tab.has_text(css(".chronicle"), "by {strain.amount.ceil()} ppm, past its strength of 40.")
 }

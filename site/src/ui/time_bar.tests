@@ -1,4 +1,5 @@
 import test_tabs { css, open_tab, wait }
+import ../driving { color_on_stage }
 
 with test_tabs
 
@@ -30,4 +31,16 @@ test "playing starts over from the end, pauses, and gives way to the slider" {
   tab.click("Play")
   wait(3s)
   expect tab.value("Age") == "24" and tab.is_visible("Grow it again")
+}
+
+test "a crater of age 3 is painted from that age on" {
+  set_time_limit(120s)
+  tab = open_tab("/?moon=6&strain=0&impacts=2")
+  tab.click("Ages")
+  tab.click("Enlarge the flat map")
+  for age in [2, 3, 24, 0] {
+    tab.type("Age", "{age}")
+    color = color_on_stage(tab, (180.0 - 157.7) / 360.0, (90.0 - 7.8) / 180.0)
+    expect (color.b > 120) == (age >= 3)
+  }
 }
