@@ -1,6 +1,7 @@
 import random
 import ../moon/history { History }
 import ../moon/recipe { Recipe }
+import ../moon/samples { band, crater_at, north_by }
 import ../moon/sphere { random_point }
 import ../moon/strata { maker_of }
 
@@ -40,4 +41,11 @@ test "a feature looks the same as if nothing had come before it" (recipe: Recipe
     expect probe == sunk_alone(place, 1e-12, layers[index..])
     expect probe.clearness < 1e-4
   }
+}
+
+test "a feature that's half grown is painted half as wide" {
+  (event, edge) = each((band(), 0.015), (crater_at(north_by(0.0)), 0.05))
+  layers = [Layer { event: Event { ..event, growth: 0.5 } }]
+  expect sunk_alone(north_by(edge - 0.001), 0.001, layers).is_sealed
+  expect not sunk_alone(north_by(edge + 0.001), 0.001, layers).is_sealed
 }

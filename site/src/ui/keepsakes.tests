@@ -33,3 +33,15 @@ test "a link that's copied straight after a change has that change" {
   tab.click("Copy a link to this moon")
   expect (tab.copied() else "").ends_with("/?moon=6&strain=75&impacts=11&drift=16")
 }
+
+test "the saved portrait is the same whichever picture is on the stage" {
+  set_time_limit(120s)
+  tab = open_tab("/?strain=0")
+  tab.click("Save the portrait")
+  expect becomes_true(30s, () => tab.downloads().size == 1)
+  tab.click("Enlarge the flat map")
+  tab.click("Save the portrait")
+  expect becomes_true(30s, () => tab.downloads().size == 2)
+  files = tab.downloads()
+  expect files[0] == files[1]
+}
