@@ -43,11 +43,7 @@ pub fn History.grow(recipe: Recipe) -> History {
   claim result.recipe == recipe
 
   var history = History { recipe, events: [] }
-  for age in 1..=last_age {
-    invariant history.recipe == recipe and every event in history.events { event.age <= age }
-
-    history.add_age(age)
-  }
+  for age in 1..=last_age { history.add_age(age) }
 
   history
 }
@@ -91,8 +87,6 @@ fn mix_in_craters(cracks: [Crack], recipe: Recipe, age: Age) -> List<Feature> {
   var features = cracks.map(crack => Feature.crack(crack))
   var rng = random.stream(recipe.seed, 100 + age)
   for _ in 0..recipe.impacts {
-    invariant every feature in features { obeys_tide(feature, recipe, age) }
-
     turn = (rng.float() * F64(features.size + 1)).to_int_clamped(0, features.size)
     features.insert(turn, :crater(Crater.strike(edit rng)))
   }

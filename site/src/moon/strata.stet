@@ -27,6 +27,7 @@ pub fn maker_of(events: [Event], point: Vector) -> Int? {
 
   var place = point
   for index in reverse 0..events.size {
+    // Undoing an event that only moved this ice leaves the answer as it was.
     invariant youngest_over(events[..index], place) == youngest_over(events, point)
 
     place = rewind(events[index], place) else return index
