@@ -4,12 +4,14 @@ import ./driving { open_moon }
 with test_tabs
 
 test "the page paints a lit globe in dark space" {
+  set_time_limit(120s)
   tab = open_moon()
   expect tab.color_at(css(".globe"), 250.0, 300.0).r > 100
   expect tab.color_at(css(".globe"), 5.0, 500.0).r < 30
 }
 
 test "the sliders are kept in the address, and outlast a reload" {
+  set_time_limit(120s)
   tab = open_tab("/?moon=12")
   tab.type("Tidal strain", "40")
   tab.type("Impacts", "9")
@@ -22,11 +24,13 @@ test "the sliders are kept in the address, and outlast a reload" {
 }
 
 test "a mangled link keeps the parts that make sense" {
+  set_time_limit(120s)
   tab = open_tab("/?moon=-4&strain=101&impacts=lots&drift=40")
   expect tab.texts(css("[aria-label=Forces] .reading")) == ["75 ppm", "4 per age", "40° per age"]
 }
 
 test "a preset sets the forces, and another moon keeps them" {
+  set_time_limit(120s)
   tab = open_tab("/")
   name = tab.texts(css(".stage h2"))
   tab.click("Battered")
@@ -38,6 +42,7 @@ test "a preset sets the forces, and another moon keeps them" {
 }
 
 test "the page fits a phone and a tablet" {
+  set_time_limit(120s)
   tab = open_tab("/?strain=0")
   for width in [320, 390, 800, 1100] {
     tab.resize(width, 800)

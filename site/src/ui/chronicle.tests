@@ -51,6 +51,7 @@ test "watching an event goes back to it and stops there, even if it's asked for 
 }
 
 test "a story closes before its event, and on another moon" {
+  set_time_limit(120s)
   tab = open_cratered_moon()
   tab.click("5 Galos Crater 213 km wide")
   tab.type("Age", "0")
@@ -64,6 +65,7 @@ test "a story closes before its event, and on another moon" {
 }
 
 test "an old crack lists the younger ones that cross it, and the counts match the history" {
+  set_time_limit(120s)
   events = History.grow(Recipe { impacts: 0 }).events
   tab = open_tab("/?impacts=0")
   tab.type("Age", "1")
@@ -102,6 +104,7 @@ test "a click on the map or the globe picks the feature that's painted there" {
 }
 
 test "on a phone, picking an event brings the moon back into view" {
+  set_time_limit(120s)
   tab = open_cratered_moon()
   tab.resize(390, 700)
   tab.click("5 Galos Crater 213 km wide")

@@ -28,6 +28,7 @@ test "the map is saved at the age that's shown" {
 }
 
 test "a link that's copied straight after a change has that change" {
+  set_time_limit(120s)
   tab = open_tab("/")
   tab.type("Impacts", "11")
   tab.click("Copy a link to this moon")

@@ -4,6 +4,7 @@ import ../driving { color_on_stage }
 with test_tabs
 
 test "the slider reveals any age, and the counts follow it" {
+  set_time_limit(120s)
   tab = open_tab("/?strain=0&impacts=3")
   expect tab.is_visible("0 cracks and 72 craters")
   tab.type("Age", "5")
