@@ -135,3 +135,48 @@ test "the band that's painted is the one whose story is told" {
   strain = Tide.during(Recipe {}, 24).stretch_at(History.grow(Recipe {}).events[281].origin())
   expect tab.has_text(css(".chronicle"), "by {strain.amount.ceil()} ppm, past its strength of 40.")
 }
+
+// Opens a story on the opening moon, from the list of the age that the scar was made in.
+fn open_story(name: Str, age: Int) -> BrowserTab {
+  tab = open_tab("/?moon=6&strain=75&impacts=4&drift=16")
+  tab.set_frame_rate(4)
+  tab.type("Age", "{age}")
+  tab.click(css(".chronicle button", showing: name))
+  tab
+}
+
+// The numbers of the events that the story lists under a heading.
+fn listed_under(tab: BrowserTab, heading: Str) -> List<Int> {
+  position = tab.texts(css(".chronicle h3")).find(heading) else return []
+  tab.texts(css(".chronicle ol:nth-of-type({position + 1}) .turn"))
+    .map(number => number.to_int() else panic("an entry has no number"))
+}
+
+test "a crack over a buried crater is in the story of the crater that buried it" {
+  set_time_limit(120s)
+  amion = open_story("Amion Crater", 17)
+  amion.type("Age", "24")
+  expect not amion.is_visible("Crossed since by")
+  amion.close()
+
+  elion = open_story("Elion Crater", 22)
+  elion.type("Age", "24")
+  expect listed_under(elion, "Crossed since by") == [281, 286]
+}
+
+test "a band lists the cracks that cut its own ground, up to the time shown" {
+  set_time_limit(120s)
+  tab = open_story("Agon Band", 1)
+  tab.type("Age", "24")
+  expect listed_under(tab, "Crossed since by") == [73, 139, 154, 202, 217, 219, 234, 240, 267]
+  tab.type("Age", "17")
+  expect listed_under(tab, "Crossed since by") == [73, 139, 154, 202]
+}
+
+test "a band lists a crack that runs along it" {
+  set_time_limit(120s)
+  tab = open_story("Eryr Band", 2)
+  tab.type("Age", "24")
+  expect tab.texts(css(".chronicle li")).last() == "284 Coros Ridge age 24"
+  expect not listed_under(tab, "Crossed since by").has(110)
+}
