@@ -1,9 +1,11 @@
-// Features that are simple enough to work out answers for by hand.
+// Features that are simple enough to work out answers for, by hand or by a slow model.
+import random
 import ./course { Course }
 import ./crack { Crack }
 import ./crater { Crater }
-import ./history { Event }
-import ./sphere { Chart, Vector, point_at }
+import ./history { Event, History }
+import ./recipe { Recipe }
+import ./sphere { Chart, Vector, distance, point_at }
 
 // A crack along the equator, which reaches half a radius to each side of longitude 0.
 pub fn equator_crack(half_width: F64, slip: F64 = 0.0) -> Crack {
@@ -18,4 +20,15 @@ pub fn band() -> Event { Event { age: 1, feature: :crack(equator_crack(0.03)) } 
 
 pub fn crater_at(center: Vector) -> Event {
   Event { age: 1, feature: :crater(Crater { center, radius: 0.1 }) }
+}
+
+// The events that began nearest to one of a moon's own, in their order. They're few, but they often
+// cut and bury each other.
+pub fn crowded_patch(recipe: Recipe) -> List<Event> {
+  events = History.grow(recipe).events
+  if events.size <= 16 { return events }
+  var rng = random.new(recipe.seed)
+  center = events[rng.below(events.size)].origin()
+  radius = events.map(event => distance(event.origin(), center)).sorted()[16]
+  events.filter(event => distance(event.origin(), center) < radius)
 }

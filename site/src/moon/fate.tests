@@ -1,0 +1,51 @@
+import ./history { Event, History }
+import ./recipe { Recipe }
+import ./samples { crowded_patch }
+import ./sphere { distance }
+import ./strata { crossers_of, maker_of }
+
+// The slow and obvious way to find what a crack cut: walk along its line, asking whose ground each
+// step is on. This gives the longest stretch, in km, of each older event that it met.
+fn walk_along(events: [Event], later: Size, stride_km: F64) -> Map<Int, F64> {
+  var longest = Map<Int, F64>()
+  :crack(crack) = events[later].feature else return longest
+  var x = crack.course.first_x, stretch = 0.0
+  var last_place = crack.chart.center
+  var last_maker: Int? = none
+  while x <= crack.course.first_x + crack.course.span() {
+    place = crack.chart.lift(x, crack.course.y_at(x))
+    maker = maker_of(events[..later], place)
+    stretch = if maker == last_maker { stretch + distance(place, last_place) * 1500.0 } else { 0.0 }
+    if maker is some(index) { longest[index] = max(longest.get(index) else 0.0, stretch) }
+    (last_place, last_maker) = (place, maker)
+    x += stride_km / 1500.0
+  }
+
+  longest
+}
+
+fn expect_true_crossers(events: [Event]) {
+  cuts = List.filled_by(events.size, later => walk_along(events, later, 0.25))
+  for index in 0..events.size {
+    named = crossers_of(events, index)
+    expect named == List.filled_by(events.size, i => i).filter(later => named.has(later))
+    for later, cut in cuts {
+      if named.has(later) {
+        // A story may name a nick that only a finer walk finds.
+        expect cut.has(index) or [0.02, 0.001].any(km => walk_along(events, later, km).has(index))
+      } else {
+        expect (cut.get(index) else 0.0) < 5.0
+      }
+    }
+  }
+}
+
+test "a story names only cracks that cut its ground, and all that cut 5 km" (recipe: Recipe) {
+  set_time_limit(120s)
+  expect_true_crossers(crowded_patch(recipe))
+}
+
+test "every story of the opening moon names the cracks that cut its ground" {
+  set_time_limit(120s)
+  expect_true_crossers(History.grow(Recipe {}).events)
+}
