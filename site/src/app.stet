@@ -8,7 +8,7 @@ import ./ui/looks { Looks }
 import ./ui/stage { Inset, Stage }
 import ./ui/time_bar { TimeBar }
 
-const config = site.Config { wasm: ["site/src/paint/render"] }
+const config = site.Config { wasm: ["site/src/moon/fate", "site/src/paint/render"] }
 
 view Page() {
   <main class="observatory dark" on.keydown.escape={choosing.clear()}>

@@ -75,6 +75,19 @@ pub fn Course.corners(self) -> List<(F64, F64)> {
   List.filled_by(@ys.size, i => (@first_x + step * F64(i), @ys[i]))
 }
 
+// The x of each corner, and of enough points between that no two are over `spacing` apart.
+pub fn Course.xs_by(self, spacing: F64) -> List<F64> {
+  var xs: List<F64> = [@first_x]
+  for i in 1..@ys.size {
+    parts = (step.hypot(@ys[i] - @ys[i - 1]) / spacing).ceil().to_int_clamped(1)
+    for part in 1..=parts {
+      xs.push(@first_x + step * (F64(i - 1) + F64(part) / F64(parts)))
+    }
+  }
+
+  xs
+}
+
 fn Course.steps_to(self, x: F64) -> F64 { (x - @first_x) * (1.0 / step) }
 
 fn Course.segment_at(self, x: F64) -> Int { @steps_to(x).to_int_clamped(0, @ys.size - 2) }

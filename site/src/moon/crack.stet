@@ -117,6 +117,11 @@ pub fn Crack.carry(self, point: Vector, opening: F64) -> Vector {
 // Points along the middle of the crack, from tip to tip, as it was when it opened.
 pub fn Crack.line(self) -> List<Vector> { @course.corners().map(((x, y)) => @chart.lift(x, y)) }
 
+// The same line, with its points no more than `spacing` apart. A chart never shrinks a distance.
+pub fn Crack.line_by(self, spacing: F64) -> List<Vector> {
+  @course.xs_by(spacing).map(x => @chart.lift(x, @course.y_at(x)))
+}
+
 pub fn Crack.length_km(self) -> F64 {
   line = @line()
   var length = 0.0

@@ -1,8 +1,24 @@
-import ./history { Event, History }
-import ./recipe { Recipe }
-import ./samples { crowded_patch }
-import ./sphere { distance }
-import ./strata { crossers_of, maker_of }
+import ./crater { Crater }
+import ./samples { band, crater_at, crowded_patch, north_by }
+import ./sphere { distance, point_at }
+
+test "a band crosses an older crater on its line, but not a younger one, or one beside it" {
+  expect crossers_of([crater_at(north_by(0.0)), band()], 0) == [1]
+  expect crossers_of([band(), crater_at(north_by(0.0))], 1).is_empty()
+  expect crossers_of([crater_at(north_by(0.15)), band()], 0).is_empty()
+}
+
+test "a cut of 5 km is found, wherever it is on the line" {
+  center = point_at(0.0, F64(each(-279..=279)) / 10.0)
+  pit = Event { age: 1, feature: :crater(Crater { center, radius: 2.5 / 1500.0 }) }
+  expect crossers_of([pit, band()], 0) == [1]
+}
+
+test "a cut counts if it came before the ground was buried" {
+  (scar, cover) = (crater_at(north_by(0.05)), crater_at(north_by(0.0)))
+  expect crossers_of([scar, band(), cover], 0) == [1]
+  expect crossers_of([scar, cover, band()], 0).is_empty()
+}
 
 // The slow and obvious way to find what a crack cut: walk along its line, asking whose ground each
 // step is on. This gives the longest stretch, in km, of each older event that it met.

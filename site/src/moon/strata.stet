@@ -1,6 +1,5 @@
 // Reads the ground as a geologist would, by undoing its events from the youngest to the oldest.
 import math { tau }
-import ./crack { Crack }
 import ./history { Event }
 import ./sphere { Chart, Vector, distance }
 
@@ -61,21 +60,36 @@ pub fn follow(events: [Event], point: Vector) -> Vector {
   place
 }
 
-// The younger cracks that cross an event's outline, oldest first.
-pub fn crossers_of(events: [Event], index: Size) -> List<Size> {
-  var outline = match events[index].feature {
-    :crack(crack) => crack.line()
-    :crater(crater) => circle_round(crater.center, crater.radius)
+// Whether any of these points is on an event's ground, or on younger ground that has covered or
+// split it. For points that are close together, this is much quicker than asking for each one's
+// maker, since most cracks can be passed over for all of them at once.
+pub fn passes_over(events: [Event], index: Size, points: [Vector]) -> Bool {
+  var places = List<Vector>()
+  places.extend(points)
+  var (center, radius) = bounds_of(places)
+  for event in reverse events[index + 1..] {
+    :crack(crack) = event.feature else continue
+    if not crack.may_reach(center, radius) { continue }
+    for edit place in places {
+      place = crack.bank_at(place, event.growth)?.before else place
+    }
+
+    (center, radius) = bounds_of(places)
   }
 
-  var crossers = List<Size>()
-  for later in index + 1..events.size {
-    :crack(crack) = events[later].feature else continue
-    if crosses(crack, outline) { crossers.push(later) }
-    for edit point in outline { point = crack.carry(point, events[later].growth) }
+  places.any(place => rewind(events[index], place) is none)
+}
+
+// A ball that holds all of these places.
+fn bounds_of(places: [Vector]) -> (Vector, F64) {
+  center = places[places.size / 2]
+  var farthest = 0.0
+  for place in places {
+    away = (place - center).length_squared()
+    if away > farthest { farthest = away }
   }
 
-  crossers
+  (center, farthest.sqrt())
 }
 
 fn circle_round(center: Vector, radius: F64) -> List<Vector> {
@@ -84,17 +98,6 @@ fn circle_round(center: Vector, radius: F64) -> List<Vector> {
     angle = tau * F64(i) / 32.0
     chart.lift(radius * angle.cos(), radius * angle.sin())
   })
-}
-
-fn crosses(crack: Crack, outline: [Vector]) -> Bool {
-  var last_offset = 0.0
-  for point in outline {
-    offset = crack.bank_at(point, 0.0)?.offset else 0.0
-    if offset * last_offset < 0.0 { return true }
-    last_offset = offset
-  }
-
-  false
 }
 
 // The maker of the ground at `point`. If that's the original shell, it's that of the nearest ground

@@ -11,7 +11,6 @@ test "a band splits an older crater, and pushes its halves apart" {
   expect maker_of(events, north_by(side * 0.121)) == 0
   expect maker_of(events, north_by(side * 0.122)) is none
   expect distance(follow(events, north_by(side * 0.1)), north_by(side * 0.1212)) < 1e-4
-  expect crossers_of(events, 0) == [1]
 }
 
 test "a crater on an older band stays whole" {
@@ -19,13 +18,11 @@ test "a crater on an older band stays whole" {
   expect maker_of(events, north_by(0.0)) == 1 and maker_of(events, north_by(0.099)) == 1
   expect maker_of(events, north_by(0.101)) is none
   expect maker_of(events, point_at(0.0, 10.0)) == 0
-  expect crossers_of(events, 1).is_empty()
 }
 
-test "a crack that passes beside a crater moves it without crossing it" {
+test "a crack that passes beside a crater moves it" {
   events = [crater_at(north_by(0.15)), band()]
   expect maker_of(events[..1], north_by(0.06)) == 0 and maker_of(events, north_by(0.06)) is none
-  expect crossers_of(events, 0).is_empty()
 }
 
 test "a band that's half open is half as wide" {

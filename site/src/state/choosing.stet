@@ -1,4 +1,5 @@
 // The feature whose story is being read.
+import ../moon/fate { fate_of }
 import ../moon/recipe { Recipe }
 import ./making
 import ./playback
@@ -14,6 +15,9 @@ pub live chosen: Size? = match @choice {
     index
   else => none
 }
+
+// This doesn't depend on the time, so playback never has to wait for it.
+pub live chosen_fate = @choice.map(picked => fate_of(picked.recipe, picked.index))
 
 pub fn choose(index: Size) { @choice = Choice { recipe: making.recipe, index } }
 

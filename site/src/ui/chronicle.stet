@@ -2,7 +2,6 @@
 import icons { Icon }
 import ../moon/names { event_name }
 import ../moon/story
-import ../moon/strata { crossers_of }
 import ../state/choosing
 import ../state/making
 import ../state/playback
@@ -36,7 +35,8 @@ view AgeEvents() {
 
 view Story(index: Size) {
   subject = playback.events.get(index) else return
-  crossers = crossers_of(playback.events, index)
+  fate = choosing.chosen_fate else return
+  crossers = fate.crossers_among(playback.events)
 
   <header>
     <hgroup>

@@ -1,8 +1,8 @@
 import test_tabs { BrowserTab, css, open_tab, wait }
 import ../driving { color_on_stage }
+import ../moon/fate { fate_of }
 import ../moon/history { History }
 import ../moon/recipe { Recipe }
-import ../moon/strata { crossers_of }
 import ../moon/tide { Tide }
 
 with test_tabs
@@ -75,7 +75,8 @@ test "an old crack lists the younger ones that cross it, and the counts match th
   tab.click(css(".chronicle li:nth-of-type(2) button"))
   tab.type("Age", "24")
   expect tab.is_visible("{events.size} cracks and 0 craters") and tab.is_visible("Crossed since by")
-  expect tab.texts(css(".chronicle .turn")) == crossers_of(events, 1).map(index => "{index + 1}")
+  crossers = fate_of(Recipe { impacts: 0 }, 1).crossers
+  expect tab.texts(css(".chronicle .turn")) == crossers.map(index => "{index + 1}")
 }
 
 fn click_stage(tab: BrowserTab, x: F64, y: F64) {
