@@ -181,3 +181,33 @@ test "a band lists a crack that runs along it" {
   expect tab.texts(css(".chronicle li")).last() == "284 Coros Ridge age 24"
   expect not listed_under(tab, "Crossed since by").has(110)
 }
+
+test "a crater is called wiped out from the age in which the last of it went" {
+  set_time_limit(120s)
+  tab = open_story("Amion Crater", 17)
+  wait(1s)
+  for age in [22, 24] {
+    tab.type("Age", "{age}")
+    expect tab.texts(css(".chronicle p"))[2..] == ["Nothing of it is left."]
+    expect tab.texts(css(".chronicle h3")) == ["Wiped out by"]
+    expect tab.texts(css(".chronicle li")) == ["260 Elion Crater age 22"]
+    expect not is_marked(tab, 0.5, 0.5)
+  }
+
+  tab.type("Age", "21")
+  expect is_marked(tab, 0.5, 0.5)
+  expect not tab.is_visible("Nothing of it is left.") and tab.count(css(".chronicle h3")) == 0
+  expect tab.has_text(css(".chronicle"), "Younger cracks have since moved that spot")
+}
+
+test "the crater that wiped a scar out opens its own story" {
+  set_time_limit(120s)
+  tab = open_story("Cadedd Crater", 6)
+  tab.type("Age", "24")
+  expect listed_under(tab, "Wiped out by") == [165]
+  expect not listed_under(tab, "Crossed since by").has(252)
+  tab.click(css(".chronicle button", showing: "Saraine Crater"))
+  expect tab.texts(css(".chronicle h2")) == ["Saraine Crater"]
+  expect tab.texts(css(".chronicle h3")) == ["Crossed since by"]
+  expect listed_under(tab, "Crossed since by") == [206, 252]
+}
