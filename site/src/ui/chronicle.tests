@@ -3,6 +3,7 @@ import ../driving { color_on_stage }
 import ../moon/fate { fate_of }
 import ../moon/history { History }
 import ../moon/recipe { Recipe }
+import ../moon/survey { has_remnant }
 import ../moon/tide { Tide }
 
 with test_tabs
@@ -210,4 +211,29 @@ test "the crater that wiped a scar out opens its own story" {
   expect tab.texts(css(".chronicle h2")) == ["Saraine Crater"]
   expect tab.texts(css(".chronicle h3")) == ["Crossed since by"]
   expect listed_under(tab, "Crossed since by") == [206, 252]
+}
+
+test "a battered moon's oldest stories agree with a survey of what's left" {
+  set_time_limit(120s)
+  events = History.grow(Recipe { seed: 4, strain: 50, impacts: 12 }).events
+  tab = open_tab("/?moon=4&strain=50&impacts=12")
+  tab.set_frame_rate(4)
+  var wiped_count = 0
+  for index in 0..events.count(event => event.age == 1) {
+    tab.type("Age", "1")
+    tab.click(css(".chronicle li:nth-of-type({index + 1}) button"))
+    tab.type("Age", "24")
+    is_wiped = not has_remnant(events, index)
+    wipers = listed_under(tab, "Wiped out by")
+    expect tab.is_visible("Nothing of it is left.") == is_wiped
+    expect wipers.size == if is_wiped { 1 } else { 0 }
+    for number in wipers {
+      expect has_remnant(events[..number - 1], index) and not has_remnant(events[..number], index)
+    }
+
+    wiped_count += wipers.size
+    tab.click("Close the story")
+  }
+
+  expect wiped_count > 0
 }
