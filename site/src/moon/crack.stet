@@ -122,6 +122,19 @@ pub fn Crack.line_by(self, spacing: F64) -> List<Vector> {
   @course.xs_by(spacing).map(x => @chart.lift(x, @course.y_at(x)))
 }
 
+// Points along both banks of the finished crack, about `spacing` apart and `margin` outside it.
+pub fn Crack.banks_by(self, spacing: F64, margin: F64) -> List<Vector> {
+  var points = List<Vector>()
+  for side in [1.0, -1.0] {
+    for x in @course.xs_by(spacing) {
+      offset = side * (@half_width * @course.taper_at(x) + margin)
+      points.push(@chart.lift(x, @course.y_at(x) + offset))
+    }
+  }
+
+  points
+}
+
 pub fn Crack.length_km(self) -> F64 {
   line = @line()
   var length = 0.0

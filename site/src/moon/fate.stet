@@ -1,26 +1,45 @@
 // What becomes of a scar's own ground. Its stain or ejecta isn't ground.
 import ./history { Event, History }
 import ./recipe { Recipe }
-import ./sphere { radius_km }
-import ./strata { maker_of, passes_over }
+import ./sphere { Vector, distance, radius_km }
+import ./strata { maker_of, passes_over, rewind }
 
 // A crack's line is tried at points this far apart at most, so that a cut of 5 km always holds one.
 const cut_spacing = 4.5 / radius_km
 
+// An edge is tried more closely, since later cracks can stretch a small remnant out to 5 km.
+const edge_spacing = 1.0 / radius_km
+
+// A point this far from an edge is safely on one side of it.
+const hair = 0.001 / radius_km
+
 // This many neighboring points are traced back together.
 const points_per_group = 32
 
+// A speck of a scar's ground, which is at `place` after the first `until` events. The next event,
+// if there is one, buries it.
+pub data Relic { until: Size, place: Vector }
+
 // This is too slow to work out in each frame, so it covers the whole history, and a story reads the
 // part that has happened by its time.
-pub data Fate { crossers: List<Size> }
+pub data Fate { crossers: List<Size>, last_relic: Relic }
 
-export fn fate_of(recipe: Recipe, index: Size) -> Fate {
-  Fate { crossers: crossers_of(History.grow(recipe).events, index) }
+export fn fate_of(recipe: Recipe, index: Size) -> Fate { Fate(History.grow(recipe).events, index) }
+
+fn Fate.new(events: [Event], index: Size) -> Fate {
+  crossers = crossers_of(events, index)
+  Fate { last_relic: last_relic_of(events, index, crossers), crossers }
 }
 
 // `shown` is the start of the history. A crack has its whole length from the moment that it begins.
 pub fn Fate.crossers_among(self, shown: [Event]) -> List<Size> {
   @crossers.filter(later => later < shown.size)
+}
+
+// The crater that took the last of the scar's ground, once it has grown wide enough to do so.
+pub fn Fate.wiper_among(self, shown: [Event]) -> Size? {
+  Relic { until, place } = @last_relic
+  if rewind(try shown.get(until), place) is none { until } else { none }
 }
 
 spec fn has_cut(events: [Event], later: Size, index: Size) -> Bool {
@@ -50,11 +69,64 @@ fn cuts(events: [Event], later: Size, index: Size) -> Bool {
   claim if result { has_cut(events, later, index) }
 
   :crack(crack) = events[later].feature else return false
-  line = crack.line_by(cut_spacing)
-  for group in line.chunks(points_per_group) {
-    if not passes_over(events[..later], index, group) { continue }
-    if group.any(point => maker_of(events[..later], point) == index) { return true }
+  not ground_among(events[..later], index, crack.line_by(cut_spacing)).is_empty()
+}
+
+// The speck of an event's ground that lasts longest. Whatever is left of the ground has an edge,
+// which lies along its own outline, a younger crater's rim, or the bank of a crack that cut it. So
+// only those are searched, which finds even a thin sliver.
+fn last_relic_of(events: [Event], index: Size, crossers: [Size]) -> Relic {
+  var last = relic_from(events, index + 1, events[index].origin())
+  if last.until == events.size { return last }
+  for shaper in index..events.size {
+    event = events[shaper]
+    if shaper > index and event.feature is :crack(_) and not crossers.has(shaper) { continue }
+    edge = outline_of(event, margin: if shaper == index { -hair } else { hair })
+    for point in ground_among(events[..=shaper], index, edge) {
+      relic = relic_from(events, shaper + 1, point)
+      if relic.until == events.size { return relic }
+      if relic.burial_order(events) > last.burial_order(events) { last = relic }
+    }
   }
 
-  false
+  last
+}
+
+fn outline_of(event: Event, margin: F64) -> List<Vector> {
+  match event.feature {
+    :crack(crack) => crack.banks_by(edge_spacing, margin)
+    :crater(crater) => crater.rim_by(edge_spacing, margin)
+  }
+}
+
+// Follows the ice that's at `point` before the event `first`, for as long as it lasts.
+fn relic_from(events: [Event], first: Size, point: Vector) -> Relic {
+  var place = point
+  for until in first..events.size {
+    event = events[until]
+    match event.feature {
+      :crack(crack) => place = crack.carry(place, event.growth)
+      :crater(crater) => if crater.covers(place, event.growth) { return Relic { until, place } }
+    }
+  }
+
+  Relic { until: events.size, place }
+}
+
+// A crater grows from its center, so it takes the farthest speck last.
+fn Relic.burial_order(self, events: [Event]) -> (Size, F64) {
+  (@until, distance(@place, events[@until].origin()))
+}
+
+// Those of the points that are on an event's ground. It's quickest if they run along a line.
+fn ground_among(events: [Event], index: Size, points: [Vector]) -> List<Vector> {
+  claim result.is_empty() or any point in points { maker_of(events, point) == index }
+
+  var found = List<Vector>()
+  for group in points.chunks(points_per_group) {
+    if not passes_over(events, index, group) { continue }
+    found.append(group.filter(point => maker_of(events, point) == index))
+  }
+
+  found
 }

@@ -18,8 +18,8 @@ pub fn north_by(y: F64) -> Vector { Chart.upright(point_at(0.0, 0.0)).lift(0.0, 
 
 pub fn band() -> Event { Event { age: 1, feature: :crack(equator_crack(0.03)) } }
 
-pub fn crater_at(center: Vector) -> Event {
-  Event { age: 1, feature: :crater(Crater { center, radius: 0.1 }) }
+pub fn crater_at(center: Vector, radius: F64 = 0.1) -> Event {
+  Event { age: 1, feature: :crater(Crater { center, radius }) }
 }
 
 // The events that began nearest to one of a moon's own, in their order. They're few, but they often

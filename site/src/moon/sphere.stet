@@ -52,3 +52,11 @@ pub fn Chart.lift(self, x: F64, y: F64) -> Vector {
   spread = (x * x + y * y) * 0.25
   (@center * (1.0 - spread) + @x_axis * x + @y_axis * y) * (1.0 / (1.0 + spread))
 }
+
+// Evenly spaced points round the center.
+pub fn Chart.circle(self, radius: F64, count: Size) -> List<Vector> {
+  List.filled_by(count, i => {
+    angle = tau * F64(i) / F64(count)
+    @lift(radius * angle.cos(), radius * angle.sin())
+  })
+}

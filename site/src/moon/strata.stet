@@ -1,5 +1,4 @@
 // Reads the ground as a geologist would, by undoing its events from the youngest to the oldest.
-import math { tau }
 import ./history { Event }
 import ./sphere { Chart, Vector, distance }
 
@@ -92,19 +91,11 @@ fn bounds_of(places: [Vector]) -> (Vector, F64) {
   (center, farthest.sqrt())
 }
 
-fn circle_round(center: Vector, radius: F64) -> List<Vector> {
-  chart = Chart.upright(center)
-  List.filled_by(33, i => {
-    angle = tau * F64(i) / 32.0
-    chart.lift(radius * angle.cos(), radius * angle.sin())
-  })
-}
-
 // The maker of the ground at `point`. If that's the original shell, it's that of the nearest ground
 // within `tolerance`, since a thin crack is hard to point at.
 pub fn maker_near(events: [Event], point: Vector, tolerance: F64) -> Int? {
   for ring in 0..=8 {
-    for place in circle_round(point, tolerance * F64(ring) / 8.0) {
+    for place in Chart.upright(point).circle(tolerance * F64(ring) / 8.0, 32) {
       if maker_of(events, place) is some(index) { return index }
     }
   }

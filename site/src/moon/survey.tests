@@ -41,7 +41,8 @@ fn steps_from(low: F64, high: F64) -> List<F64> {
 fn is_5_km_across(events: [Event], index: Size, chart: Chart) -> Bool {
   for turn in 0..36 {
     angle = pi * F64(turn) / 36.0
-    line = List.filled_by(11, i => F64(i - 5) * 0.5 * km)
+    line = List
+      .filled_by(11, i => F64(i - 5) * 0.5 * km)
       .map(along => chart.lift(along * angle.cos(), along * angle.sin()))
     if line.all(place => maker_of(events, place) == index) { return true }
   }

@@ -37,6 +37,7 @@ view Story(index: Size) {
   subject = playback.events.get(index) else return
   fate = choosing.chosen_fate else return
   crossers = fate.crossers_among(playback.events)
+  wiper = fate.wiper_among(playback.events)
 
   <header>
     <hgroup>
@@ -48,16 +49,25 @@ view Story(index: Size) {
     </button>
   </header>
   <p>{story.birth_in_words(subject, making.recipe)}</p>
-  if story.journey_in_words(playback.events, index) is some(journey) { <p>{journey}</p> }
-  <button on.click={watch(index)}><Icon name={icons.history}/>"Watch it happen"</button>
-  if not crossers.is_empty() {
-    <h3>"Crossed since by"</h3>
-    <ol>
-      for later in crossers {
-        <Entry index={later} detail="age {playback.events[later].age}"/>
-      }
-    </ol>
+  if wiper is not none {
+    <p>"Nothing of it is left."</p>
+  } else if story.journey_in_words(playback.events, index) is some(journey) {
+    <p>{journey}</p>
   }
+  <button on.click={watch(index)}><Icon name={icons.history}/>"Watch it happen"</button>
+  if wiper is some(crater) { <LaterEvents heading="Wiped out by" indexes={[crater]}/> }
+  if not crossers.is_empty() {
+    <LaterEvents heading="Crossed since by" indexes={crossers}/>
+  }
+}
+
+view LaterEvents(heading: Str, indexes: [Size]) {
+  <h3>{heading}</h3>
+  <ol>
+    for later in indexes {
+      <Entry index={later} detail="age {making.history.events[later].age}"/>
+    }
+  </ol>
 }
 
 view Entry(index: Size, detail: Str) {
