@@ -1,4 +1,5 @@
 // Steps that the page tests share.
+import math { tau }
 import test_tabs { BrowserTab, TestColor, becomes_true, css, open_tab }
 
 pub fn open_moon(address: Str = "/") -> BrowserTab {
@@ -23,4 +24,15 @@ pub fn color_on_stage(tab: BrowserTab, x: F64, y: F64) -> TestColor {
 // Some colors down one column of the stage.
 pub fn column_on_stage(tab: BrowserTab, x: F64) -> List<TestColor> {
   List.filled_by(9, row => color_on_stage(tab, x, F64(row + 1) / 10.0))
+}
+
+// Points round the rim of a slider's 16px handle at both ends, where `y` is the handle's middle.
+// A part that's clipped can't be pointed at, so this then fails.
+pub fn point_round_handle(tab: BrowserTab, slider: Str, y: F64) {
+  for x in [8.0, tab.bounding_box(slider).width - 8.0] {
+    for eighth in 0..8 {
+      angle = tau * F64(eighth) / 8.0
+      tab.point_at(slider, x + 7.9 * angle.cos(), y + 7.9 * angle.sin())
+    }
+  }
 }

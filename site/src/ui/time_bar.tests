@@ -1,5 +1,5 @@
 import test_tabs { css, open_tab, wait }
-import ../driving { color_on_stage }
+import ../driving { color_on_stage, point_round_handle }
 
 with test_tabs
 
@@ -44,4 +44,10 @@ test "a crater of age 3 is painted from that age on" {
     color = color_on_stage(tab, (180.0 - 157.7) / 360.0, (90.0 - 7.8) / 180.0)
     expect (color.b > 120) == (age >= 3)
   }
+}
+
+test "the handle isn't clipped at the first or the last age" {
+  set_time_limit(120s)
+  tab = open_tab("/?strain=0")
+  point_round_handle(tab, "Age", y: tab.bounding_box("Age").height - 10.0)
 }
