@@ -1,5 +1,5 @@
 import test_tabs { css, open_tab, wait }
-import ./driving { open_moon }
+import ./driving { open_moon, point_round_handle }
 
 with test_tabs
 
@@ -48,6 +48,18 @@ test "the page fits a phone and a tablet" {
     tab.resize(width, 800)
     expect not tab.overflows_horizontally(css("html"))
     expect tab.bounding_box(css(".globe")).width >= 320.0
+  }
+}
+
+test "no slider clips its handle, on a phone, a tablet or a desktop" {
+  set_time_limit(120s)
+  tab = open_tab("/?strain=0")
+  for width in [390, 800, 1280] {
+    tab.resize(width, 800)
+    point_round_handle(tab, "Age", y: tab.bounding_box("Age").height - 10.0)
+    for slider in ["Tidal strain", "Impacts", "Shell drift", "Sun on the portrait"] {
+      point_round_handle(tab, slider, y: tab.bounding_box(slider).height / 2.0)
+    }
   }
 }
 
