@@ -169,6 +169,7 @@ canvas { display: block; width: 100%; aspect-ratio: 2; contain: size }
   min-height: 0;
   margin: 0;
   padding: 2.2rem 0 0;
+  border-radius: 0; /* The thumb is at the bottom, where round corners would clip it. */
   background: none;
   cursor: pointer;
 }

@@ -32,7 +32,7 @@ pub fn point_round_handle(tab: BrowserTab, slider: Str, y: F64) {
   for x in [8.0, tab.bounding_box(slider).width - 8.0] {
     for eighth in 0..8 {
       angle = tau * F64(eighth) / 8.0
-      tab.point_at(slider, x + 7.9 * angle.cos(), y + 7.9 * angle.sin())
+      expect tab.point_at(slider, x + 7.9 * angle.cos(), y + 7.9 * angle.sin()) succeeds
     }
   }
 }
