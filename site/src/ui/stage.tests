@@ -1,4 +1,4 @@
-import test_tabs { css }
+import test_tabs { BrowserTab, css, open_tab }
 import ../driving { color_on_stage, column_on_stage, open_moon }
 
 with test_tabs
@@ -58,4 +58,19 @@ test "each lens recolors the stage, and shows its key" {
   tab.click("Strain")
   unstrained = color_on_stage(tab, 0.5, 0.5)
   expect tab.is_visible("Holds") and unstrained.b > 2 * unstrained.r
+}
+
+// How many pixels of sky lie between an element and the unzoomed globe.
+fn clearance(tab: BrowserTab, target: Str) -> F64 {
+  (frame, box) = (tab.bounding_box(css(".globe")), tab.bounding_box(target))
+  (x, y) = (frame.x + frame.width / 2.0, frame.y + frame.height / 2.0)
+  (nearest_x, nearest_y) = (x.clamp(box.x, box.x + box.width), y.clamp(box.y, box.y + box.height))
+  (x - nearest_x).hypot(y - nearest_y) - 0.45 * min(frame.width, frame.height)
+}
+
+test "the moon's name is clear of the globe in a window 390 pixels wide" {
+  set_time_limit(120s)
+  tab = open_tab("/")
+  tab.resize(390, 800)
+  expect clearance(tab, css(".stage hgroup")) > 0.0
 }
