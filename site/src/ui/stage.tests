@@ -74,3 +74,15 @@ test "the moon's name is clear of the globe in a window 390 pixels wide" {
   tab.resize(390, 800)
   expect clearance(tab, css(".stage hgroup")) > 0.0
 }
+
+test "nothing on the stage covers the globe on any phone, even with a long name and large counts" {
+  set_time_limit(120s)
+  tab = open_tab("/?moon=606&strain=100&impacts=12")
+  expect tab.texts(css(".stage h2")) == ["Manemar"]
+  for width in 320..640 by 29 {
+    tab.resize(width, 800)
+    for target in [css(".stage hgroup"), css("[role=tablist]"), "Zoom in"] {
+      expect clearance(tab, target) > 0.0
+    }
+  }
+}
