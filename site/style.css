@@ -115,6 +115,9 @@ canvas { display: block; width: 100%; aspect-ratio: 2; contain: size }
   background: #04060bcc;
 }
 
+/* Until the globe is zoomed, these are over the sky, and a plate could only hide its edge. */
+.stage.unzoomed :is(hgroup, [role="tablist"]) { background: none }
+
 .frame canvas { cursor: grab; touch-action: none; outline-offset: -2px }
 .frame canvas:active { cursor: grabbing }
 .frame .map, .meridians { width: min(100cqw, 200cqh - 18rem) }
@@ -241,10 +244,11 @@ canvas { display: block; width: 100%; aspect-ratio: 2; contain: size }
 }
 
 @media (width < 40rem) {
+  /* The stage is tall enough for the moon's name to fit under the globe. */
   .observatory {
     grid-template:
       "masthead" auto
-      "stage" calc(100vw + 5rem)
+      "stage" calc(100vw + 7.5rem)
       "timeline" auto
       "controls" auto
       "notebook" auto / minmax(0, 1fr);

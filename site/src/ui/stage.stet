@@ -17,7 +17,11 @@ import ./picture { Picture }
 const tolerance_pixels = 8.0
 
 pub view Stage() {
-  <section id="stage" class="stage">
+  <section
+    id="stage"
+    class="stage"
+    class.unzoomed={viewing.plate is :globe and viewing.camera.zoom == 1.0}
+  >
     <tabs.Tabs
       id="plates"
       aria-label="Pictures"

@@ -34,8 +34,10 @@ test "zooming fills the frame with ground, and the keys bring it back" {
   whole = column_on_stage(tab, 0.01)
   tab.click("Zoom in")
   expect whole[4].r < 40 and color_on_stage(tab, 0.01, 0.5).r > 140
+  expect not tab.is_visible(css(".stage.unzoomed"))
   tab.press_in(css(".globe"), "0")
   expect column_on_stage(tab, 0.01) == whole
+  expect tab.is_visible(css(".stage.unzoomed"))
 }
 
 test "a drag turns the globe, and stops doing so when it's interrupted" {
