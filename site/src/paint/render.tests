@@ -10,6 +10,40 @@ test "the map's two edges are painted alike" (recipe: Recipe, tick: Tick, center
   for row in bytes.chunks(4 * 15) { expect row[..4] == row[4 * 14..] }
 }
 
+// One row of a map that has a column for each degree, without the last, which repeats the first.
+fn row_by_degrees(shot: Shot, center: F64, row: Size) -> List<u8> {
+  paint_rows(Shot { ..shot, framing: :map(center) }, 361, 256, row, row + 1)[..4 * 360]
+}
+
+// Rounding can move a color by one level.
+fn look_alike(left: [u8], right: [u8]) -> Bool {
+  List.filled_by(left.size, i => Int(left[i]) - Int(right[i])).all(gap => gap.abs() <= 1)
+}
+
+// So the ground looks the same beside an edge as it does in the middle, where there's no join.
+test "rolling the map only slides its colors round" (recipe: Recipe, tick: Tick, row: u8) {
+  set_time_limit(120s)
+  for shown in Lens.all {
+    shot = Shot { recipe, tick, lens: shown, framing: :map(0.0) }
+    unrolled = row_by_degrees(shot, 0.0, row)
+    for degrees in [1, 180] {
+      slid = unrolled[4 * degrees..] + unrolled[..4 * degrees]
+      expect look_alike(row_by_degrees(shot, F64(degrees), row), slid)
+    }
+  }
+}
+
+// A seam that's fixed to the ground would roll with it. This paints a hair to each side of every
+// whole degree, 180° among them.
+test "no color jumps at a meridian" {
+  set_time_limit(120s)
+  (shown, age) = (each(Lens.natural, :ages, :strain), each(0, 24))
+  shot = Shot { recipe: Recipe {}, tick: end_of(age), lens: shown, framing: :map(0.0) }
+  for row in 0..256 by 15 {
+    expect look_alike(row_by_degrees(shot, -1e-9, row), row_by_degrees(shot, 1e-9, row))
+  }
+}
+
 test "the strain lens is orange just where the age's tide is stronger than the ice" {
   shot = Shot { recipe: Recipe {}, tick: end_of(9), lens: :strain, framing: :map(0.0) }
   (map, tide) = (FlatMap { center: 0.0, width: 720, height: 360 }, Tide.during(Recipe {}, 9))

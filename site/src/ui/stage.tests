@@ -20,6 +20,28 @@ test "the map's edges match, wherever it's rolled to" {
   expect rolled == column_on_stage(tab, 1.0) and rolled != edge
 }
 
+// How far apart two columns of the map are in color, on average, out of 255.
+fn step_between(tab: BrowserTab, left: Int, right: Int) -> Int {
+  last_column = tab.bounding_box(css(".map")).width - 1.0
+  lefts = column_on_stage(tab, F64(left) / last_column)
+  var total = 0
+  for row, color in column_on_stage(tab, F64(right) / last_column) {
+    other = lefts[row]
+    total += (color.r - other.r).abs() + (color.g - other.g).abs() + (color.b - other.b).abs()
+  }
+
+  total / (3 * lefts.size)
+}
+
+test "the unmarked shell runs as smoothly across the map's edges as across its middle" {
+  set_time_limit(120s)
+  tab = open_moon("/?strain=0&impacts=0")
+  tab.click("Enlarge the flat map")
+  for (left, right) in [(336, 337), (673, 674), (0, 1), (673, 1)] {
+    expect step_between(tab, left, right) <= 2
+  }
+}
+
 test "the sun lights the side that its slider names" {
   set_time_limit(120s)
   tab = open_moon("/?strain=0&impacts=0")
