@@ -1,4 +1,11 @@
-import test_tabs { becomes_true, open_tab, wait }
+import test_tabs { BrowserTab, becomes_true, css, open_tab, wait }
+import ../bitmap { Bitmap }
+import ../driving { settle }
+import ../moon/recipe { Recipe }
+import ../moon/timeline { end_of }
+import ../paint/projection { Camera }
+import ../paint/render { paint_rows }
+import ../paint/shot { Shot }
 
 with test_tabs
 
@@ -45,4 +52,81 @@ test "the saved portrait is the same whichever picture is on the stage" {
   expect becomes_true(30s, () => tab.downloads().size == 2)
   files = tab.downloads()
   expect files[0] == files[1]
+}
+
+fn drag_stage(tab: BrowserTab, right: F64, down: F64) {
+  tab.point_at(css(".frame canvas"), 200.0, 200.0)
+  tab.pointer_down()
+  tab.point_at(css(".frame canvas"), 200.0 + right, 200.0 + down)
+  tab.pointer_up()
+}
+
+fn expect_on_stage(tab: BrowserTab, shot: Shot) {
+  settle(tab)
+  box = tab.bounding_box(css(".frame canvas"))
+  (width, height) = (box.width.round().to_int_clamped(), box.height.round().to_int_clamped())
+  for row in 10..height by 70 {
+    painted = paint_rows(shot, width, height, row, row + 1)
+    for column in 10..width by 70 {
+      color = tab.color_at(css(".frame canvas"), F64(column) + 0.5, F64(row) + 0.5)
+      expect [color.r, color.g, color.b] == painted[4 * column..][..3].map(level => Int(level))
+    }
+  }
+}
+
+// Compares rows of the download from its top down to `bottom`.
+fn expect_saved(tab: BrowserTab, shot: Shot, bottom: Size = 2048) {
+  expect becomes_true(30s, () => tab.downloads().size > 0)
+  saved = Bitmap.from_png(tab.downloads()[0].body)
+  for row in 0..bottom by 89 {
+    expect saved.row(row) == paint_rows(shot, saved.width, saved.height, row, row + 1)
+  }
+}
+
+const small_moon = Recipe { seed: 12, strain: 60, impacts: 2, drift: 30 }
+
+fn open_small_moon(age: Int) -> BrowserTab {
+  tab = open_tab("/?moon=12&strain=60&impacts=2&drift=30")
+  tab.type("Age", "{age}")
+  tab
+}
+
+test "the saved portrait has the moon, age, sun and view that were on screen at the press" {
+  set_time_limit(120s)
+  tab = open_small_moon(9)
+  tab.type("Sun on the portrait", "50")
+  drag_stage(tab, 90.0, -60.0)
+  tab.click("Zoom in")
+  box = tab.bounding_box(css(".globe"))
+  radius = 0.45 * min(box.width, box.height)
+  camera = Camera {}.moved(90.0 / radius, -60.0 / radius, 2.0)
+  shot = Shot { recipe: small_moon, tick: end_of(9), framing: :globe(camera, 50) }
+  expect_on_stage(tab, shot)
+
+  tab.click("Save the portrait")
+  tab.type("Age", "3")
+  tab.click("Strain")
+  expect_saved(tab, shot, bottom: 1800)  // The caption is below that.
+}
+
+test "the saved map has the moon, age, colors and roll that are on screen" {
+  set_time_limit(120s)
+  tab = open_small_moon(15)
+  tab.click("Enlarge the flat map")
+  tab.click("Ages")
+  drag_stage(tab, 135.0, 0.0)
+  center = -360.0 * 135.0 / tab.bounding_box(css(".map")).width
+  shot = Shot { recipe: small_moon, tick: end_of(15), lens: :ages, framing: :map(center) }
+  expect_on_stage(tab, shot)
+  tab.click("Save the flat map")
+  expect_saved(tab, shot)
+}
+
+test "a picked scar isn't marked in a saved picture" {
+  set_time_limit(120s)
+  tab = open_small_moon(2)
+  tab.click(css(".chronicle li:nth-of-type(1) button"))
+  expect tab.is_visible("Watch it happen")
+  tab.click("Save the flat map")
+  expect_saved(tab, Shot { recipe: small_moon, tick: end_of(2), framing: :map(0.0) })
 }
