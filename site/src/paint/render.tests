@@ -45,8 +45,10 @@ test "no color jumps at a meridian" {
 }
 
 test "the strain lens is orange just where the age's tide is stronger than the ice" {
-  shot = Shot { recipe: Recipe {}, tick: end_of(9), lens: :strain, framing: :map(0.0) }
-  (map, tide) = (FlatMap { center: 0.0, width: 720, height: 360 }, Tide.during(Recipe {}, 9))
+  // Age 0 shows the tide that's coming, and every other age has its own from its first moment.
+  (tick, age) = each((0, 1), (end_of(1), 1), (end_of(8) + 1, 9), (end_of(9), 9), (end_of(24), 24))
+  shot = Shot { recipe: Recipe {}, tick, lens: :strain, framing: :map(0.0) }
+  (map, tide) = (FlatMap { center: 0.0, width: 720, height: 360 }, Tide.during(Recipe {}, age))
 
   // This row runs between two rings of marks.
   var orange = 0
