@@ -1,4 +1,5 @@
 import ../moon/recipe { Recipe }
+import ../moon/samples { band, crater_at, equator_crack, north_by }
 import ../moon/sphere { Chart }
 import ../moon/strata { maker_of }
 import ../moon/timeline { Tick, end_of }
@@ -87,6 +88,38 @@ test "the ages lens gives ground the hue of the age that made it" {
   }
 
   expect ages.size >= 8
+}
+
+test "this age's features are fresh, and older ones are more faded" (recipe: Recipe, tick: Tick) {
+  layers = layers_of(Shot { recipe, tick, framing: :map(0.0) })
+  for i, layer in layers {
+    expect 0.0 <= layer.weathering < 1.0
+    expect (layer.weathering == 0.0) == (layer.event.age == age_at(tick))
+    if i > 0 and layers[i - 1].event.age < layer.event.age {
+      expect layers[i - 1].weathering > layer.weathering
+    }
+  }
+}
+
+// How far a lone scar's color at a place is from the bare shell's, at the end of an age.
+fn contrast(scar: Event, place: Vector, age: Int) -> F64 {
+  var scarred = Probe { place, blur: 0.001 }, bare = Probe { place, blur: 0.001 }
+  scarred.meet(layer_for(scar, Shot { recipe: Recipe {}, tick: end_of(age), framing: :map(0.0) }))
+  scarred.meet_shell(6, Tint {})
+  bare.meet_shell(6, Tint {})
+  gap = scarred.color - bare.color
+  gap.red.abs() + gap.green.abs() + gap.blue.abs()
+}
+
+test "a scar and its dust fade toward the shell's color in every age, but still show" {
+  (ridge, crater) =
+    (Event { age: 1, feature: :crack(equator_crack(0.005)) }, crater_at(north_by(0.0)))
+
+  // The last two are the band's stain and the crater's ejecta.
+  (scar, y) = each((ridge, 0.001), (band(), 0.015), (crater, 0.04), (band(), 0.034), (crater, 0.13))
+  contrasts = List.filled_by(24, ages_since => contrast(scar, north_by(y), 1 + ages_since))
+  for i in 1..24 { expect contrasts[i] < contrasts[i - 1] }
+  expect 0.05 < contrasts[23] / contrasts[0] < 0.6
 }
 
 test "a picture is the same however it's cut into strips" {
