@@ -1,3 +1,5 @@
+import ./recipe { Drift, Seed }
+
 fn cracks_of(recipe: Recipe) -> List<Event> {
   History.grow(recipe).events.filter(event => event.feature is :crack(_))
 }
@@ -29,4 +31,35 @@ test "the rate of impacts leaves the cracks alone, and the tide leaves the crate
   expect cracks_of(Recipe { impacts: 0 }) == cracks_of(Recipe { impacts: 12 })
   calm = craters_of(Recipe { strain: 0 })
   expect craters_of(Recipe { strain: 90 }).all(crater => calm.has(crater))
+}
+
+// How far, in km, a crack has slid two specks that faced each other across its middle. It's
+// positive if the far bank went to the right.
+fn slide_km(event: Event) -> F64 {
+  :crack(crack) = event.feature else panic("only a crack has banks")
+  x = crack.course.first_x + crack.course.span() / 2.0
+  y = crack.course.y_at(x)
+  (near, far) = (crack.chart.lift(x, y - 1e-9), crack.chart.lift(x, y + 1e-9))
+  right = (far - near).cross(near).normalize_or_zero()
+  (crack.carry(far, 1.0) - crack.carry(near, 1.0)).dot(right) * 1500.0
+}
+
+fn mean_slide_km(seed: Seed, drift: Drift) -> F64 {
+  cracks = cracks_of(Recipe { seed, drift })
+  var total = 0.0
+  for crack in cracks { total += slide_km(crack).abs() }
+  total / F64(cracks.size)
+}
+
+// Each crack draws its own slide, so a moon's mean varies: from 0.6 to 1.1 over 1,500 seeds.
+test "banks slide by about 0.8 km for each degree of drift" (seed: Seed) {
+  set_time_limit(120s)
+  expect mean_slide_km(seed, 0) < 1e-4
+  for drift in [4, 16, 40] { expect 0.45 < mean_slide_km(seed, drift) / F64(drift) < 1.3 }
+}
+
+test "banks slide to the right in the north, and to the left in the south" (recipe: Recipe) {
+  for crack in cracks_of(recipe) {
+    expect slide_km(crack) * (1.0).copysign(crack.origin().z) > -0.001  // A meter is for rounding.
+  }
 }
