@@ -23,3 +23,52 @@ test "the planet moves west by the drift in each age" {
   expect longitude_of(under_planet(Recipe { drift: 15 }, 4)).is_near(-60.0, 1e-9)
   expect under_planet(Recipe { drift: 0 }, 9) == point_at(0.0, 0.0)
 }
+
+test "the bulge rises under the planet, and sinks where that was an age before" {
+  bulges = Tide.during(Recipe { drift: 15 }, 4).bulges
+  expect longitude_of(bulges[0].axis).is_near(-60.0, 1e-9) and bulges[0].height > 0.0
+  expect longitude_of(bulges[1].axis).is_near(-45.0, 1e-9) and bulges[1].height < 0.0
+}
+
+// Vening Meinesz's formulas as they're printed, for the strain in any one direction.
+fn strain_along(tide: Tide, place: Vector, direction: Vector) -> F64 {
+  var total = 0.0
+  for bulge in tide.bulges {
+    wave = (2.0 * place.dot(bulge.axis).acos()).cos()
+    across = direction.dot(place.cross(bulge.axis).normalize_or_zero()).powi(2)
+    total += bulge.height * ((1.0 - across) * (5.0 + 3.0 * wave) + across * (9.0 * wave - 1.0))
+  }
+
+  total / 8.0
+}
+
+test "the stretch is the bulges' sum, in the direction where that's greatest" (recipe: Recipe) {
+  var rng = random.new(recipe.seed)
+  tide = Tide { bulges: Tide.during(recipe, 1 + rng.below(24)).bulges }
+  chart = Chart.upright(random_point(edit rng))
+  stretch = tide.stretch_at(chart.center)
+  expect strain_along(tide, chart.center, stretch.direction).is_near(stretch.amount, 1e-6)
+  for degrees in 0..180 by 5 {
+    angle = F64(degrees).to_radians()
+    direction = chart.x_axis * angle.cos() + chart.y_axis * angle.sin()
+    expect strain_along(tide, chart.center, direction) <= stretch.amount + 1e-6
+  }
+}
+
+test "each age peaks at 78 to 100% of the slider" (recipe: Recipe, age: Age) {
+  set_time_limit(120s)
+  tide = Tide.during(recipe, age)
+  expect 0.78 * F64(recipe.strain) <= tide.peak <= F64(recipe.strain)
+
+  // The bulges come to that by themselves, so capping them flattens next to nothing.
+  uncapped = Tide { bulges: tide.bulges }
+  var strongest = 0.0
+  for latitude in 0..=90 by 5 {
+    for longitude in 0..360 by 5 {
+      place = point_at(F64(latitude), F64(longitude))
+      strongest = max(strongest, uncapped.stretch_at(place).amount)
+    }
+  }
+
+  expect 0.98 * tide.peak <= strongest <= 1.1 * tide.peak
+}
