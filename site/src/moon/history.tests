@@ -1,4 +1,4 @@
-import ./recipe { Drift, Seed }
+import ./recipe { Drift, Preset, Seed }
 
 fn cracks_of(recipe: Recipe) -> List<Event> {
   History.grow(recipe).events.filter(event => event.feature is :crack(_))
@@ -33,10 +33,15 @@ test "the rate of impacts leaves the cracks alone, and the tide leaves the crate
   expect craters_of(Recipe { strain: 90 }).all(crater => calm.has(crater))
 }
 
+fn crack_of(event: Event) -> Crack {
+  :crack(crack) = event.feature else panic("that's a crater")
+  crack
+}
+
 // How far, in km, a crack has slid two specks that faced each other across its middle. It's
 // positive if the far bank went to the right.
 fn slide_km(event: Event) -> F64 {
-  :crack(crack) = event.feature else panic("only a crack has banks")
+  crack = crack_of(event)
   x = crack.course.first_x + crack.course.span() / 2.0
   y = crack.course.y_at(x)
   (near, far) = (crack.chart.lift(x, y - 1e-9), crack.chart.lift(x, y + 1e-9))
@@ -62,4 +67,62 @@ test "banks slide to the right in the north, and to the left in the south" (reci
   for crack in cracks_of(recipe) {
     expect slide_km(crack) * (1.0).copysign(crack.origin().z) > -0.001  // A meter is for rounding.
   }
+}
+
+// How many degrees a crack's line is from square to its age's stretch, on average.
+fn mean_skew(event: Event, recipe: Recipe) -> F64 {
+  (line, tide) = (crack_of(event).line(), Tide.during(recipe, event.age))
+  var total = 0.0
+  for i in 1..line.size {
+    heading = (line[i] - line[i - 1]).normalize_or_zero()
+    total += heading.dot(tide.stretch_at(line[i]).direction).abs().asin().to_degrees()
+  }
+
+  total / F64(line.size - 1)
+}
+
+test "a crack runs across the stretch from tip to tip, give or take its arcs" {
+  recipe = Preset.all[each(0..4)].recipe(each(0..10))
+  skews = cracks_of(recipe).map(crack => mean_skew(crack, recipe)).sorted()
+  expect skews[skews.size / 2] < 6.0 and skews[skews.size - 1] < 25.0
+}
+
+test "most cracks run on into ice that's far too slack for one to begin in" {
+  cracks = cracks_of(Recipe {})
+  far_runners = cracks.count(crack => {
+    tide = Tide.during(Recipe {}, crack.age)
+    crack_of(crack).line().any(point => tide.stretch_at(point).amount < 30.0)
+  })
+
+  expect far_runners > cracks.size / 2
+}
+
+fn began_beside(later: Event, earlier: Event) -> Bool {
+  Crack { chart, course, .. } = crack_of(earlier)
+  (x, y) = chart.flatten(later.origin())
+  course.spans(x) and (y - course.y_at(x)).abs() < 0.1
+}
+
+test "a crack relieves the ice beside it for the rest of its age, and no longer" {
+  cracks = cracks_of(Recipe { seed: each(0..10), strain: 100 })
+  var waits = List<Int>()
+  for i, later in cracks {
+    for earlier in cracks[..i] {
+      if began_beside(later, earlier) { waits.push(later.age - earlier.age) }
+    }
+  }
+
+  expect waits.min() == 1
+}
+
+test "within an age, a crater can come before a crack or after one" {
+  events = History.grow(Recipe {}).events
+  var pairs = Set<(Bool, Bool)>()
+  for i in 1..events.size {
+    if events[i - 1].age == events[i].age {
+      pairs.add((events[i - 1].feature is :crack(_), events[i].feature is :crack(_)))
+    }
+  }
+
+  expect pairs.size == 4
 }

@@ -23,3 +23,12 @@ test "an upright chart has east to the right and north above, and exists at a po
   expect x > 0.0 and y > 0.0
   expect Chart.upright(vec3(0.0, 0.0, 1.0)).lift(0.3, 0.2).length().is_near(1.0, 1e-12)
 }
+
+test "random points fall evenly over the globe" {
+  var rng = random.new(1)
+  points = List.filled_by(8000, _ => random_point(edit rng))
+
+  // A quarter of the ground is within 60° of any place.
+  center = point_at(each(-90.0, -30.0, 0.0, 90.0), each(0.0, 120.0, 240.0))
+  expect 1850 < points.count(point => point.dot(center) > 0.5) < 2150
+}
