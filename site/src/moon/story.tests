@@ -1,3 +1,4 @@
+import ./history { History }
 import ./samples { band, crater_at, north_by }
 import ./sphere { point_at }
 
@@ -15,4 +16,13 @@ test "a crater on a band's bank is moved by half of the band's width, if it's th
   crater = crater_at(north_by(0.0001))
   expect journey_in_words([crater, band()], 0) == "Younger cracks have since moved that spot 45 km."
   expect journey_in_words([band(), crater], 1) is none
+}
+
+test "a strain that's only just past the ice's strength never reads as equal to it" {
+  recipe = Recipe { seed: 1, strain: 41, impacts: 0 }
+  cracks = History.grow(recipe).events
+  expect not cracks.is_empty()
+  for crack in cracks {
+    expect birth_in_words(crack, recipe).contains("by 41 ppm, past")
+  }
 }

@@ -49,3 +49,10 @@ test "a feature that's half grown is painted half as wide" {
   expect sunk_alone(north_by(edge - 0.001), 0.001, layers).is_sealed
   expect not sunk_alone(north_by(edge + 0.001), 0.001, layers).is_sealed
 }
+
+test "a pixel on a feature's edge leaves the rest of itself to older ground" {
+  (event, edge) = each((band(), 0.03), (crater_at(north_by(0.0)), 0.1))
+  (beyond, share) = each((-0.0025, 0.25), (0.0025, 0.75))
+  probe = sunk_alone(north_by(edge + beyond), 0.01, [Layer { event, has_dust: false }])
+  expect not probe.is_sealed and probe.clearness.is_near(share, 0.02)
+}

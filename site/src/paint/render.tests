@@ -5,6 +5,7 @@ import ../moon/strata { maker_of }
 import ../moon/timeline { Tick, end_of }
 import ./lens { Lens }
 import ./projection { Camera }
+import ./shot { Framing }
 
 test "the map's two edges are painted alike" (recipe: Recipe, tick: Tick, center: i8, shown: Lens) {
   bytes = paint_rows(Shot { recipe, tick, lens: shown, framing: :map(F64(center)) }, 15, 20, 0, 20)
@@ -88,6 +89,26 @@ test "the ages lens gives ground the hue of the age that made it" {
   }
 
   expect ages.size >= 8
+}
+
+test "in any picture, a feature is painted as it would be if nothing had come before it" {
+  set_time_limit(120s)
+  framing: Framing = each(:map(0.0), :globe(Camera {}, 0))
+  shot = Shot { recipe: Recipe {}, lens: each(Lens.natural, :ages, :strain), framing }
+  (events, tide) = (History.grow(Recipe {}).events, Tide.during(Recipe {}, 24))
+  bare = Scene { shot, projection: project(shot, 2000, 1000), layers: [], tide }
+  var makers = Set<Int>()
+  for column, pixel in paint_rows(shot, 2000, 1000, 350, 351).chunks(4) {
+    probe = bare.probe_at(column, 350) else continue
+    maker = sole_maker(events, probe.place, 2.0 * probe.blur) else continue
+    younger = Scene { ..bare, layers: events[maker..].map(event => layer_for(event, shot)) }
+    var strip = Strip { width: 2000, top: 350, bytes: List.filled(4 * 2000, u8(255)) }
+    younger.paint_tile(edit strip, column, 350, 351)
+    expect pixel == strip.bytes[4 * column..][..4]
+    makers.add(maker)
+  }
+
+  expect makers.size >= 8
 }
 
 test "this age's features are fresh, and older ones are more faded" (recipe: Recipe, tick: Tick) {
