@@ -2,12 +2,15 @@
 import random
 import ./crack { Crack }
 import ./crater { Crater }
-import ./recipe { Age, Recipe, last_age }
+import ./recipe { Age, Recipe, last_age, most_impacts }
 import ./sphere { Vector, random_point }
 import ./tide { Tide, ice_strength, strain_stays_within_recipe }
 
 // This many weak spots are tried by the tide in each age.
 const flaws_per_age = 22
+
+// That many cracks, and as many craters as a recipe can ask for.
+const most_events_per_age = flaws_per_age + most_impacts
 
 // A crack relieves the ice within this distance for the rest of its age.
 const relieved_distance = 0.1
@@ -36,6 +39,10 @@ pub type History { pub readonly recipe: Recipe, pub readonly events: List<Event>
   claim every later in 0..@events.size {
     every earlier in 0..later { @events[earlier].age <= @events[later].age }
   }
+  claim every event in @events { event.age >= 1 and event.growth == 1.0 }
+  claim every i in most_events_per_age..@events.size {
+    @events[i - most_events_per_age].age < @events[i].age
+  }
   // Every crack began where its own age's tide exceeded the ice's strength, and opened that way.
   claim every event in @events { obeys_tide(event.feature, @recipe, event.age) }
 
@@ -49,7 +56,7 @@ pub fn History.grow(recipe: Recipe) -> History {
 }
 
 fn History.add_age(edit self, age: Age) {
-  proved require every event in @events { event.age <= age }
+  proved require age >= 1 and every event in @events { event.age < age }
 
   // The past is never rewritten.
   claim identical(@events[..old @events.size], old @events[..])
@@ -63,6 +70,7 @@ fn History.add_age(edit self, age: Age) {
 // doesn't reshuffle what the others made.
 fn open_cracks(recipe: Recipe, age: Age) -> List<Crack> {
   claim every crack in result { obeys_tide(:crack(crack), recipe, age) }
+  claim result.size <= flaws_per_age
 
   tide = Tide.during(recipe, age)
   var cracks = List<Crack>()
@@ -83,6 +91,7 @@ fn relieves(crack: Crack, place: Vector) -> Bool {
 fn mix_in_craters(cracks: [Crack], recipe: Recipe, age: Age) -> List<Feature> {
   proved require every crack in cracks { obeys_tide(:crack(crack), recipe, age) }
   claim every feature in result { obeys_tide(feature, recipe, age) }
+  claim result.size == cracks.size + recipe.impacts
 
   var features = cracks.map(crack => Feature.crack(crack))
   var rng = random.stream(recipe.seed, 100 + age)

@@ -12,8 +12,10 @@ pub type Seed = Int where 0 <= it < seed_count
 // The most that the tide stretches the ice, in parts per million.
 pub type Strain = Int where 0 <= it <= 100
 
+pub const most_impacts = 12
+
 // How many impacts there are in each age.
-pub type Impacts = Int where 0 <= it <= 12
+pub type Impacts = Int where 0 <= it <= most_impacts
 
 // How far the shell turns in each age, in degrees.
 pub type Drift = Int where 0 <= it <= 40

@@ -1,6 +1,6 @@
 // The sliders and presets that make up a recipe.
 import icons { Icon }
-import ../moon/recipe { Preset, Recipe }
+import ../moon/recipe { Preset, Recipe, most_impacts }
 import ../moon/tide { ice_strength }
 import ../state/making
 
@@ -18,7 +18,7 @@ pub view Forces() {
     />
     <Slider
       label="Impacts"
-      most={12}
+      most={most_impacts}
       amount={recipe.impacts}
       reading="{recipe.impacts} per age"
       hint="Each crater waits for a crack to split it."
