@@ -23,7 +23,9 @@ fn scanlines_of(png: [u8]) -> List<u8> {
     at += 12 + size
   }
 
-  gzip.decompress(packed, max_output: 1 << 26, format: :zlib) catch _ { panic("the PNG is damaged") }
+  gzip.decompress(packed, max_output: 1 << 26, format: :zlib) catch _ {
+    panic("the PNG is damaged")
+  }
 }
 
 // Each line names a way to guess a byte from its neighbors, and holds what to add to the guesses.
