@@ -1,6 +1,7 @@
 // The line that a crack takes across its chart.
 import math { pi }
 import random { Rng }
+import ./bounds { Bounds }
 import ./sphere { Chart }
 import ./tide { Tide, ice_strength }
 
@@ -23,15 +24,26 @@ const step_jitter = 0.14
 
 pub const most_length_per_x = (1.0).hypot(steepest_slope + arc_swing + leg_jitter + step_jitter)
 
-// `ys` has the line's y at `first_x`, and at each step after that.
-pub data Course { first_x: F64, ys: List<F64> } where ys.size >= 2
+// `ys` has the line's y at `first_x`, and at each step after that. `sway` is how far it strays to
+// each side of the chart's x axis.
+pub type Course { pub readonly first_x: F64, ys: List<F64>, pub readonly sway: Bounds }
+  where ys.size >= 2
+  claim every x: F64 {
+    if @spans(x) { @sway.hold(@y_at(x)) }
+  }
+
+pub fn Course.new(first_x: F64, take ys: List<F64>) -> Course {
+  unmeasured = Course { first_x, ys, sway: Bounds { low: -F64.infinity(), high: F64.infinity() } }
+  sway = unmeasured.measure_sway()
+  Course { ..unmeasured, sway }
+}
 
 // Runs both ways from the chart's center, keeping across the direction of greatest stretch.
 pub fn Course.trace(tide: Tide, chart: Chart, edit rng: Rng) -> Course {
   arc_steps = if rng.chance(0.16) { some(rng.between(32, 56)) } else { none }
   behind = run(tide, chart, -step, arc_steps, edit rng)
   ahead = run(tide, chart, step, arc_steps, edit rng)
-  Course { first_x: -step * F64(behind.size), ys: behind.reversed() + [0.0] + ahead }
+  Course(-step * F64(behind.size), behind.reversed() + [0.0] + ahead)
 }
 
 // The first leg is straight. After that the tip is nudged by flaws in the ice, and if the crack is
@@ -95,6 +107,65 @@ fn Course.segment_at(self, x: F64) -> Int { @steps_to(x).to_int_clamped(0, @ys.s
 pub fn Course.y_at(self, x: F64) -> F64 {
   i = @segment_at(x)
   @ys[i] + (@ys[i + 1] - @ys[i]) * (@steps_to(x) - F64(i))
+}
+
+fn Course.measure_sway(self) -> Bounds {
+  claim every x: F64 {
+    if @spans(x) { result.hold(@y_at(x)) }
+  }
+
+  var sway = @sway_of(0)
+  for i in 1..@ys.size - 1 {
+    invariant every x: F64 {
+      if @spans(x) and @segment_at(x) < i { sway.hold(@y_at(x)) }
+    }
+
+    sway = sway.joined(@sway_of(i))
+  }
+
+  sway
+}
+
+fn Course.sway_of(self, segment: Size) -> Bounds {
+  require segment < @ys.size - 1
+  claim every x: F64 {
+    if @spans(x) and @segment_at(x) == segment { result.hold(@y_at(x)) }
+  }
+
+  @parts_of(segment).times(@ys[segment + 1] - @ys[segment]).added_to(@ys[segment])
+}
+
+// How far along a segment an x can be. That's 0 to 1, but rounding can put a tip just beyond it.
+fn Course.parts_of(self, segment: Size) -> Bounds {
+  claim every x: F64 {
+    if @spans(x) and @segment_at(x) == segment { result.hold(@steps_to(x) - F64(segment)) }
+  }
+
+  start = if segment == 0 { @steps_to(@first_x) } else { F64(segment) }
+  end = if segment == @ys.size - 2 { @steps_to(@first_x + @span()) } else { F64(segment + 1) }
+  prove every x: F64 {
+    if @spans(x) {
+      not (x - @first_x < @first_x - @first_x)
+        and not (x - @first_x > @first_x + @span() - @first_x)
+    }
+  }
+
+  prove every x: F64 {
+    if @spans(x) {
+      not (@steps_to(x) < @steps_to(@first_x))
+        and not (@steps_to(x) > @steps_to(@first_x + @span()))
+    }
+  }
+
+  prove every x: F64 {
+    if @spans(x) and @segment_at(x) == segment { not (@steps_to(x) < start) }
+  }
+
+  prove every x: F64 {
+    if @spans(x) and @segment_at(x) == segment { not (@steps_to(x) > end) }
+  }
+
+  Bounds { low: start - F64(segment), high: end - F64(segment) }
 }
 
 // This is 1 halfway along, and falls to 0 at each tip.

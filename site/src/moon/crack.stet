@@ -1,5 +1,6 @@
 // A crack, and how it moves the ground on either side.
 import random { Rng }
+import ./bounds { Block }
 import ./course { Course, most_length_per_x }
 import ./recipe { Drift }
 import ./sphere { Chart, Vector, radius_km }
@@ -71,7 +72,7 @@ pub inline fn Crack.bank_at(self, point: Vector, opening: F64) -> Bank? {
   (x, y) = @chart.flatten(point)
   if not @course.spans(x) { return none }
   offset = y - @course.y_at(x)
-  if offset.abs() >= reach { return none }
+  if not (offset.abs() < reach) { return none }
 
   taper = @course.taper_at(x) * opening
   gap = @half_width * taper
@@ -82,7 +83,8 @@ pub inline fn Crack.bank_at(self, point: Vector, opening: F64) -> Bank? {
   Bank { x, offset, gap, before }
 }
 
-// This is false only if the crack moves nothing within `radius` of `center`.
+// This is false only if the crack moves nothing within `radius` of `center`. It fits more closely
+// than `misses`, which suits the painter's small tiles, but it's only tested.
 pub fn Crack.may_reach(self, center: Vector, radius: F64) -> Bool {
   // No crack runs round to the back of its chart.
   nearness = 1.0 + center.dot(@chart.center)
@@ -94,6 +96,20 @@ pub fn Crack.may_reach(self, center: Vector, radius: F64) -> Bool {
   nearest_x = x.clamp(@course.first_x, @course.first_x + @course.span())
   (x - nearest_x).abs() <= margin
     and (y - @course.y_at(nearest_x)).abs() < reach + margin * most_length_per_x
+}
+
+// This is true only if the crack moves nothing in the block.
+pub fn Crack.misses(self, block: Block) -> Bool {
+  claim every point: Vector {
+    every opening: F64 {
+      if result and block.holds(point) { @bank_at(point, opening) is none }
+    }
+  }
+
+  (xs, ys) = block.flatten(@chart) else return false
+  if xs.high <= @course.first_x or xs.low >= @course.first_x + @course.span() { return true }
+  offsets = ys.minus(@course.sway)
+  offsets.low >= reach or offsets.high <= -reach
 }
 
 // Where the crack takes the ice that was at `point`. This is the reverse of `bank_at`.

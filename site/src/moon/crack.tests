@@ -53,3 +53,10 @@ test "old ice is moved, and none is lost or ends up in the band" (recipe: Recipe
     expect not (bank?.is_inside() else false)
   }
 }
+
+// The claim on `misses` would let it give up every time, which would only make stories slow.
+test "a crack is known to miss a block beyond either tip, or far to either side" {
+  (latitude, longitude) = each((0.0, 35.0), (0.0, -35.0), (25.0, 0.0), (-25.0, 0.0), (40.0, 140.0))
+  block = Block.round(Chart.upright(point_at(latitude, longitude)).circle(0.05, 8))
+  expect equator_crack(0.03).misses(block)
+}

@@ -14,7 +14,7 @@ const edge_spacing = 1.0 / radius_km
 const hair = 0.001 / radius_km
 
 // This many neighboring points are traced back together.
-const points_per_group = 32
+const points_per_group = 64
 
 // A speck of a scar's ground, which is at `place` after the first `until` events. The next event,
 // if there is one, buries it.

@@ -9,7 +9,7 @@ import ./sphere { Chart, Vector, distance, point_at }
 
 // A crack along the equator, which reaches half a radius to each side of longitude 0.
 pub fn equator_crack(half_width: F64, slip: F64 = 0.0) -> Crack {
-  course = Course { first_x: -0.5, ys: List.filled(161, 0.0) }
+  course = Course(-0.5, List.filled(161, 0.0))
   Crack { chart: Chart.upright(point_at(0.0, 0.0)), course, half_width, slip }
 }
 

@@ -1,4 +1,6 @@
 // Reads the ground as a geologist would, by undoing its events from the youngest to the oldest.
+import ./bounds { Block }
+import ./crack { Crack }
 import ./history { Event }
 import ./sphere { Chart, Vector, distance }
 
@@ -13,7 +15,9 @@ pub fn rewind(event: Event, point: Vector) -> Vector? {
   }
 }
 
-spec fn youngest_over(events: [Event], point: Vector) -> Int? {
+pub spec fn youngest_over(events: [Event], point: Vector) -> Int? {
+  claim if result is some(index) { 0 <= index < events.size }
+
   youngest = try events.last()
   before = rewind(youngest, point) else return events.size - 1
   youngest_over(events[..events.size - 1], before)
@@ -63,32 +67,48 @@ pub fn follow(events: [Event], point: Vector) -> Vector {
 // split it. For points that are close together, this is much quicker than asking for each one's
 // maker, since most cracks can be passed over for all of them at once.
 pub fn passes_over(events: [Event], index: Size, points: [Vector]) -> Bool {
+  claim result or every point in points { youngest_over(events, point) != index }
+
   var places = List<Vector>()
   places.extend(points)
-  var (center, radius) = bounds_of(places)
-  for event in reverse events[index + 1..] {
-    :crack(crack) = event.feature else continue
-    if not crack.may_reach(center, radius) { continue }
-    for edit place in places {
-      place = crack.bank_at(place, event.growth)?.before else place
+  var block = Block.round(places)
+  for later in reverse index + 1..events.size {
+    invariant places.size == points.size and every place in places { block.holds(place) }
+    invariant every i, point in points {
+      if youngest_over(events, point) == index {
+        youngest_over(events[..later], places[i]) == index
+      }
     }
 
-    (center, radius) = bounds_of(places)
+    event = events[later]
+    :crack(crack) = event.feature else continue
+    if crack.misses(block) { continue }
+    if close(crack, event.growth, edit places) { block = Block.round(places) }
+  }
+
+  prove every i, point in points {
+    if youngest_over(events, point) == index { rewind(events[index], places[i]) is none }
   }
 
   places.any(place => rewind(events[index], place) is none)
 }
 
-// A ball that holds all of these places.
-fn bounds_of(places: [Vector]) -> (Vector, F64) {
-  center = places[places.size / 2]
-  var farthest = 0.0
-  for place in places {
-    away = (place - center).length_squared()
-    if away > farthest { farthest = away }
+// Puts each place back where it was before the crack, and says whether any was in its reach.
+fn close(crack: Crack, opening: F64, edit places: [Vector]) -> Bool {
+  claim every i, place in old places {
+    identical(places[i], crack.bank_at(place, opening)?.before else place)
   }
 
-  (center, farthest.sqrt())
+  claim result or identical(places, old places)
+
+  var has_moved = false
+  for edit place in places {
+    bank = crack.bank_at(place, opening) else continue
+    place = bank.before
+    has_moved = true
+  }
+
+  has_moved
 }
 
 // The maker of the ground at `point`. If that's the original shell, it's that of the nearest ground
