@@ -2,7 +2,7 @@
 import ./history { Event, History }
 import ./recipe { Recipe }
 import ./sphere { Vector, distance, radius_km }
-import ./strata { maker_of, passes_over, rewind }
+import ./strata { maker_of, passes_over, rewind, youngest_over }
 
 // A crack's line is tried at points this far apart at most, so that a cut of 5 km always holds one.
 const cut_spacing = 4.5 / radius_km
@@ -33,6 +33,10 @@ fn Fate.new(events: [Event], index: Size) -> Fate {
 
 // `shown` is the start of the history. A crack has its whole length from the moment that it begins.
 pub fn Fate.crossers_among(self, shown: [Event]) -> List<Size> {
+  claim every later: Size {
+    result.has(later) == (later < shown.size and @crossers.has(later))
+  }
+
   @crossers.filter(later => later < shown.size)
 }
 
@@ -44,7 +48,7 @@ pub fn Fate.wiper_among(self, shown: [Event]) -> Size? {
 
 spec fn has_cut(events: [Event], later: Size, index: Size) -> Bool {
   :crack(crack) = events[later].feature else return false
-  any point in crack.line_by(cut_spacing) { maker_of(events[..later], point) == index }
+  any point in crack.line_by(cut_spacing) { youngest_over(events[..later], point) == index }
 }
 
 // The younger cracks that opened through ground that was still this event's, oldest first.
@@ -53,11 +57,18 @@ fn crossers_of(events: [Event], index: Size) -> List<Size> {
     index < later < events.size and has_cut(events, later, index)
   }
 
+  claim every later in index + 1..events.size {
+    if has_cut(events, later, index) { result.has(later) }
+  }
+
   claim every i in 1..result.size { result[i - 1] < result[i] }
 
   var crossers = List<Size>()
   for later in index + 1..events.size {
     invariant every found in crossers { index < found < later and has_cut(events, found, index) }
+    invariant every done in index + 1..later {
+      if has_cut(events, done, index) { crossers.has(done) }
+    }
 
     if cuts(events, later, index) { crossers.push(later) }
   }
@@ -66,7 +77,7 @@ fn crossers_of(events: [Event], index: Size) -> List<Size> {
 }
 
 fn cuts(events: [Event], later: Size, index: Size) -> Bool {
-  claim if result { has_cut(events, later, index) }
+  claim result == has_cut(events, later, index)
 
   :crack(crack) = events[later].feature else return false
   not ground_among(events[..later], index, crack.line_by(cut_spacing)).is_empty()
@@ -120,10 +131,19 @@ fn Relic.burial_order(self, events: [Event]) -> (Size, F64) {
 
 // Those of the points that are on an event's ground. It's quickest if they run along a line.
 fn ground_among(events: [Event], index: Size, points: [Vector]) -> List<Vector> {
-  claim result.is_empty() or any point in points { maker_of(events, point) == index }
+  claim identical(result, points.filter(point => youngest_over(events, point) == index))
 
   var found = List<Vector>()
-  for group in points.chunks(points_per_group) {
+  var done: Size = 0
+  while done < points.size {
+    invariant done <= points.size
+    invariant identical(
+      found,
+      points[..done].filter(point => youngest_over(events, point) == index),
+    )
+
+    group = points[done..min(done + points_per_group, points.size)]
+    done += group.size
     if not passes_over(events, index, group) { continue }
     found.append(group.filter(point => maker_of(events, point) == index))
   }

@@ -16,6 +16,16 @@ test "a cut of 5 km is found, wherever it is on the line" {
   expect crossers_of([crater_at(center, radius: 2.5 / 1500.0), band()], 0) == [1]
 }
 
+test "a crack's line is tried from tip to tip, at points under 5 km apart" (recipe: Recipe) {
+  for event in crowded_patch(recipe) {
+    :crack(crack) = event.feature else continue
+    (points, corners) = (crack.line_by(cut_spacing), crack.line())
+    expect distance(points[0], corners[0]) < 1e-9
+    expect distance(points[points.size - 1], corners[corners.size - 1]) < 1e-9
+    for i in 1..points.size { expect distance(points[i - 1], points[i]) * 1500.0 < 5.0 }
+  }
+}
+
 test "a cut counts if it came before the ground was buried" {
   (scar, cover) = (crater_at(north_by(0.05)), crater_at(north_by(0.0)))
   expect crossers_of([scar, band(), cover], 0) == [1]
