@@ -2,7 +2,7 @@
 import ./history { Event, History }
 import ./recipe { Recipe }
 import ./sphere { Vector, distance, radius_km }
-import ./strata { maker_of, passes_over, rewind, youngest_over }
+import ./strata { carried, maker_of, passes_over, rewind, youngest_over }
 
 // A crack's line is tried at points this far apart at most, so that a cut of 5 km always holds one.
 const cut_spacing = 4.5 / radius_km
@@ -27,6 +27,32 @@ pub data Fate { crossers: List<Size>, last_relic: Relic }
 export fn fate_of(recipe: Recipe, index: Size) -> Fate { Fate(History.grow(recipe).events, index) }
 
 fn Fate.new(events: [Event], index: Size) -> Fate {
+  // After any number of events, a story lists just the cracks that have cut its scar.
+  claim every count in index + 1..=events.size {
+    every later: Size {
+      result.crossers_among(events[..count]).has(later)
+        == (index < later < count and has_cut(events, later, index))
+    }
+  }
+
+  claim every count in index + 1..=events.size {
+    is_oldest_first(result.crossers_among(events[..count]))
+  }
+
+  // It calls the scar wiped out exactly if it's gone, and names the crater that made it so.
+  claim every count in index + 1..=events.size {
+    (result.wiper_among(events[..count]) is not none) == is_gone(events, count, index)
+  }
+
+  claim every count in index + 1..=events.size {
+    if result.wiper_among(events[..count]) is some(wiper) {
+      index < wiper < count
+        and events[wiper].feature is :crater(_)
+        and is_gone(events, wiper + 1, index)
+        and not is_gone(events, wiper, index)
+    }
+  }
+
   crossers = crossers_of(events, index)
   Fate { last_relic: last_relic_of(events, index, crossers), crossers }
 }
@@ -36,6 +62,8 @@ pub fn Fate.crossers_among(self, shown: [Event]) -> List<Size> {
   claim every later: Size {
     result.has(later) == (later < shown.size and @crossers.has(later))
   }
+
+  claim if is_oldest_first(@crossers) { is_oldest_first(result) }
 
   @crossers.filter(later => later < shown.size)
 }
@@ -51,6 +79,12 @@ spec fn has_cut(events: [Event], later: Size, index: Size) -> Bool {
   any point in crack.line_by(cut_spacing) { youngest_over(events[..later], point) == index }
 }
 
+spec fn is_oldest_first(indexes: [Size]) -> Bool {
+  every later in 0..indexes.size {
+    every earlier in 0..later { indexes[earlier] < indexes[later] }
+  }
+}
+
 // The younger cracks that opened through ground that was still this event's, oldest first.
 fn crossers_of(events: [Event], index: Size) -> List<Size> {
   claim every later in result {
@@ -61,7 +95,7 @@ fn crossers_of(events: [Event], index: Size) -> List<Size> {
     if has_cut(events, later, index) { result.has(later) }
   }
 
-  claim every i in 1..result.size { result[i - 1] < result[i] }
+  claim is_oldest_first(result)
 
   var crossers = List<Size>()
   for later in index + 1..events.size {
@@ -83,18 +117,74 @@ fn cuts(events: [Event], later: Size, index: Size) -> Bool {
   not ground_among(events[..later], index, crack.line_by(cut_spacing)).is_empty()
 }
 
+spec fn buries(event: Event, place: Vector) -> Bool {
+  event.feature is :crater(crater) and crater.covers(place, event.growth)
+}
+
+// Whether one of the first `count` events buries the ice that's at `point` before the event
+// `first`.
+spec fn is_buried(events: [Event], count: Int, first: Int, point: Vector) -> Bool {
+  any i in first..count { buries(events[i], carried(events[first..i], point)) }
+}
+
+// Whether an event's outline can be an edge of the scar's ground.
+spec fn shapes(events: [Event], shaper: Size, index: Size) -> Bool {
+  shaper == index or events[shaper].feature is :crater(_) or has_cut(events, shaper, index)
+}
+
+// Whether the first `count` events bury every speck of the scar's ground along one event's outline.
+spec fn is_edge_buried(events: [Event], count: Int, shaper: Size, index: Size) -> Bool {
+  every point in outline_of(events[shaper], margin: if shaper == index { -hair } else { hair }) {
+    youngest_over(events[..=shaper], point) != index or is_buried(events, count, shaper + 1, point)
+  }
+}
+
+// Whether the first `count` events bury the scar's origin, and all of its edges.
+spec fn is_gone(events: [Event], count: Int, index: Size) -> Bool {
+  is_buried(events, count, index + 1, events[index].origin())
+    and every shaper in index..events.size {
+      if shapes(events, shaper, index) { is_edge_buried(events, count, shaper, index) }
+    }
+}
+
+// A relic shows that its scar isn't gone yet.
+spec fn Relic.is_of(self, events: [Event], index: Size) -> Bool {
+  index < @until <= events.size
+    and not is_gone(events, @until, index)
+    and (@until == events.size or buries(events[@until], @place))
+}
+
 // The speck of an event's ground that lasts longest. Whatever is left of the ground has an edge,
 // which lies along its own outline, a younger crater's rim, or the bank of a crack that cut it. So
 // only those are searched, which finds even a thin sliver.
 fn last_relic_of(events: [Event], index: Size, crossers: [Size]) -> Relic {
+  proved require every later in index + 1..events.size {
+    crossers.has(later) == has_cut(events, later, index)
+  }
+
+  claim result.is_of(events, index)
+  claim result.until == events.size or is_gone(events, result.until + 1, index)
+
   var last = relic_from(events, index + 1, events[index].origin())
   if last.until == events.size { return last }
   for shaper in index..events.size {
+    invariant last.is_of(events, index) and last.until < events.size
+    invariant is_buried(events, last.until + 1, index + 1, events[index].origin())
+    invariant every done in index..shaper {
+      if shapes(events, done, index) { is_edge_buried(events, last.until + 1, done, index) }
+    }
+
     event = events[shaper]
     if shaper > index and event.feature is :crack(_) and not crossers.has(shaper) { continue }
     edge = outline_of(event, margin: if shaper == index { -hair } else { hair })
-    for point in ground_among(events[..=shaper], index, edge) {
-      relic = relic_from(events, shaper + 1, point)
+    specks = ground_among(events[..=shaper], index, edge)
+    spec so_far = last.until
+    for at, speck in specks {
+      invariant last.is_of(events, index) and so_far <= last.until < events.size
+      invariant every done in specks[..at] { is_buried(events, last.until + 1, shaper + 1, done) }
+
+      relic = relic_from(events, shaper + 1, speck)
+      prove not is_edge_buried(events, relic.until, shaper, index)
       if relic.until == events.size { return relic }
       if relic.burial_order(events) > last.burial_order(events) { last = relic }
     }
@@ -112,8 +202,18 @@ fn outline_of(event: Event, margin: F64) -> List<Vector> {
 
 // Follows the ice that's at `point` before the event `first`, for as long as it lasts.
 fn relic_from(events: [Event], first: Size, point: Vector) -> Relic {
+  proved require first <= events.size
+  claim first <= result.until <= events.size
+  claim result.until == events.size or buries(events[result.until], result.place)
+  claim every count in 0..=events.size {
+    is_buried(events, count, first, point) == (result.until < count)
+  }
+
   var place = point
   for until in first..events.size {
+    invariant identical(place, carried(events[first..until], point))
+    invariant not is_buried(events, until, first, point)
+
     event = events[until]
     match event.feature {
       :crack(crack) => place = crack.carry(place, event.growth)

@@ -53,8 +53,16 @@ pub proof fn older_never_cuts_younger(events: [Event], split: Size, point: Vecto
   }
 }
 
+pub spec fn carried(events: [Event], point: Vector) -> Vector {
+  youngest = events.last() else return point
+  before = carried(events[..events.size - 1], point)
+  if youngest.feature is :crack(crack) { crack.carry(before, youngest.growth) } else { before }
+}
+
 // Where these events take the ice that was at `point` before them.
 pub fn follow(events: [Event], point: Vector) -> Vector {
+  claim identical(result, carried(events, point))
+
   var place = point
   for event in events {
     if event.feature is :crack(crack) { place = crack.carry(place, event.growth) }
