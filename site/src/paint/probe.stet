@@ -5,8 +5,12 @@ import ../moon/crack { Crack }
 import ../moon/crater { Crater }
 import ../moon/history { Event }
 import ../moon/sphere { Vector, distance }
+import ../moon/strata { rewind }
 import ./coats { Coat, ejecta_reach }
 import ./color { Color, rgb }
+
+// No pixel is anywhere near this narrow.
+const finest_blur = 1e-12
 
 // A false color, and how much of the true one it replaces.
 pub data Tint { color: Color = rgb(0.0, 0.0, 0.0), amount: F64 = 0.0 }
@@ -29,6 +33,12 @@ pub fn Probe.meet(edit self, layer: Layer) {
   // Nothing older shows through a feature, or moves it.
   claim if old @is_sealed { identical(self, old self) }
 
+  // The painter agrees with the stories: a feature fills a pixel only on its own ground, and sends
+  // any other back to where its ice was.
+  claim if not old @is_sealed and rewind(layer.event, old @place) is some(before) {
+    identical(@place, before) and if @blur >= finest_blur { not @is_sealed }
+  }
+
   if @is_sealed { return }
   match layer.event.feature {
     :crack(crack) => @meet_crack(crack, layer)
@@ -38,6 +48,13 @@ pub fn Probe.meet(edit self, layer: Layer) {
 }
 
 fn Probe.meet_crack(edit self, crack: Crack, layer: Layer) {
+  proved require not @is_sealed
+  claim match crack.bank_at(old @place, layer.event.growth) {
+    none => identical(self, old self)
+    some(met) => identical(@place, met.before)
+      and if @is_sealed and @blur >= finest_blur { met.is_inside() }
+  }
+
   bank = crack.bank_at(@place, layer.event.growth) else return
   outside = bank.offset.abs() - bank.gap
   if outside < @blur / 2.0 and bank.gap > 0.0 {
@@ -54,6 +71,10 @@ fn Probe.meet_crack(edit self, crack: Crack, layer: Layer) {
 }
 
 fn Probe.meet_crater(edit self, crater: Crater, layer: Layer) {
+  proved require not @is_sealed
+  claim identical(@place, old @place)
+  claim if @is_sealed and @blur >= finest_blur { distance(@place, crater.center) < crater.radius }
+
   from_center = distance(@place, crater.center)
   outside = from_center - crater.radius
   if outside < @blur / 2.0 {
