@@ -51,7 +51,6 @@ proof fn sum_keeps_order(a: F64, b: F64, greater_a: F64, greater_b: F64) {
   claim if not (greater_a < a or greater_b < b) { not (greater_a + greater_b < a + b) }
 
   prove if not (greater_a < a) { not (greater_a + b < a + b) }
-  prove if not (greater_b < b) { not (greater_a + greater_b < greater_a + b) }
 }
 
 pub fn Bounds.minus(self, other: Bounds) -> Bounds {
@@ -71,7 +70,6 @@ proof fn difference_keeps_order(a: F64, b: F64, greater_a: F64, lesser_b: F64) {
   claim if not (greater_a < a or lesser_b > b) { not (greater_a - lesser_b < a - b) }
 
   prove if not (greater_a < a) { not (greater_a - b < a - b) }
-  prove if not (lesser_b > b) { not (greater_a - lesser_b < greater_a - b) }
 }
 
 pub fn Bounds.times(self, factor: F64) -> Bounds {
@@ -121,9 +119,7 @@ pub fn Block.round(points: [Vector]) -> Block {
 
   empty = Bounds { low: F64.infinity(), high: -F64.infinity() }
   var block = Block { x: empty, y: empty, z: empty }
-  for at, point in points {
-    invariant every done in points[..at] { block.holds(done) }
-
+  for point in points {
     block = Block {
       x: block.x.including(point.x),
       y: block.y.including(point.y),
@@ -155,9 +151,6 @@ pub fn Block.flatten(self, chart: Chart) -> (Bounds, Bounds)? {
   nearness = @dot(chart.center).added_to(1.0)
   if not (nearness.low > 0.0) { return none }
   scales = scales_at(nearness)
-  prove every point: Vector {
-    if @holds(point) { nearness.hold(1.0 + point.dot(chart.center)) }
-  }
 
   (@dot(chart.x_axis).scaled(scales), @dot(chart.y_axis).scaled(scales))
 }

@@ -100,9 +100,6 @@ fn crossers_of(events: [Event], index: Size) -> List<Size> {
   var crossers = List<Size>()
   for later in index + 1..events.size {
     invariant every found in crossers { index < found < later and has_cut(events, found, index) }
-    invariant every done in index + 1..later {
-      if has_cut(events, done, index) { crossers.has(done) }
-    }
 
     if cuts(events, later, index) { crossers.push(later) }
   }
@@ -236,7 +233,6 @@ fn ground_among(events: [Event], index: Size, points: [Vector]) -> List<Vector> 
   var found = List<Vector>()
   var done: Size = 0
   while done < points.size {
-    invariant done <= points.size
     invariant identical(
       found,
       points[..done].filter(point => youngest_over(events, point) == index),

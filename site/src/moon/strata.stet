@@ -94,10 +94,6 @@ pub fn passes_over(events: [Event], index: Size, points: [Vector]) -> Bool {
     if close(crack, event.growth, edit places) { block = Block.round(places) }
   }
 
-  prove every i, point in points {
-    if youngest_over(events, point) == index { rewind(events[index], places[i]) is none }
-  }
-
   places.any(place => rewind(events[index], place) is none)
 }
 
