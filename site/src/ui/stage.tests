@@ -62,6 +62,35 @@ test "zooming fills the frame with ground, and the keys bring it back" {
   expect tab.is_visible(css(".stage.unzoomed"))
 }
 
+test "the wheel, a pinch and the + and - keys each zoom the globe" {
+  set_time_limit(120s)
+  tab = open_moon("/?strain=0&impacts=0")
+  tab.scroll_by(css(".globe"), 0.0, -100.0)
+  expect not tab.is_visible(css(".stage.unzoomed"))
+  tab.scroll_by(css(".globe"), 0.0, 200.0)
+  expect tab.is_visible(css(".stage.unzoomed"))
+
+  tab.press_in(css(".globe"), "+")
+  expect not tab.is_visible(css(".stage.unzoomed"))
+  tab.press_in(css(".globe"), "-")
+  expect tab.is_visible(css(".stage.unzoomed"))
+
+  tab.finger_down(css(".globe"), 300.0, 300.0)
+  tab.finger_down(css(".globe"), 340.0, 300.0, finger: 2)
+  tab.finger_move(css(".globe"), 420.0, 300.0, finger: 2)
+  expect not tab.is_visible(css(".stage.unzoomed"))
+}
+
+test "the arrow keys look east and west along the map" {
+  set_time_limit(120s)
+  tab = open_moon("/?strain=0&impacts=0")
+  tab.click("Enlarge the flat map")
+  tab.press_in(css(".map"), "right")
+  expect tab.texts(css(".meridians span"))[2].ends_with("°E")
+  for _ in 0..2 { tab.press_in(css(".map"), "left") }
+  expect tab.texts(css(".meridians span"))[2].ends_with("°W")
+}
+
 test "a drag turns the globe, and stops doing so when it's interrupted" {
   set_time_limit(120s)
   tab = open_moon()
