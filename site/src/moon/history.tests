@@ -97,9 +97,9 @@ test "most cracks run on into ice that's far too slack for one to begin in" {
   expect far_runners > cracks.size / 2
 }
 
-fn began_beside(later: Event, earlier: Event) -> Bool {
-  Crack { chart, course, .. } = crack_of(earlier)
-  (x, y) = chart.flatten(later.origin())
+fn is_beside(place: Vector, crack: Event) -> Bool {
+  Crack { chart, course, .. } = crack_of(crack)
+  (x, y) = chart.flatten(place)
   course.spans(x) and (y - course.y_at(x)).abs() < 0.1
 }
 
@@ -108,11 +108,29 @@ test "a crack relieves the ice beside it for the rest of its age, and no longer"
   var waits = List<Int>()
   for i, later in cracks {
     for earlier in cracks[..i] {
-      if began_beside(later, earlier) { waits.push(later.age - earlier.age) }
+      if is_beside(later.origin(), earlier) { waits.push(later.age - earlier.age) }
     }
   }
 
   expect waits.min() == 1
+}
+
+test "each of an age's 22 weak spots cracks, unless it's slack or relieved" (recipe: Recipe) {
+  cracks = cracks_of(recipe)
+  for age in 1..=24 {
+    (tide, opened) = (Tide.during(recipe, age), cracks.filter(crack => crack.age == age))
+    var count = 0
+    for spot in 1..=22 {
+      var rng = random.stream(recipe.seed, 1000 * spot + age)
+      place = random_point(edit rng)
+      if tide.stretch_at(place).amount <= 40.0 { continue }
+      if opened[..count].any(crack => is_beside(place, crack)) { continue }
+      expect opened.get(count)?.origin() == place
+      count += 1
+    }
+
+    expect count == opened.size
+  }
 }
 
 test "within an age, a crater can come before a crack or after one" {
