@@ -143,6 +143,8 @@ fn Course.parts_of(self, segment: Size) -> Bounds {
 
   start = if segment == 0 { @steps_to(@first_x) } else { F64(segment) }
   end = if segment == @ys.size - 2 { @steps_to(@first_x + @span()) } else { F64(segment + 1) }
+
+  // Each part of `steps_to` keeps x between the tips, and `segment_at` then rounds down.
   prove every x: F64 {
     if @spans(x) {
       not (x - @first_x < @first_x - @first_x)

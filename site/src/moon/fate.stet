@@ -118,8 +118,7 @@ spec fn buries(event: Event, place: Vector) -> Bool {
   event.feature is :crater(crater) and crater.covers(place, event.growth)
 }
 
-// Whether one of the first `count` events buries the ice that's at `point` before the event
-// `first`.
+// Whether one of the first `count` events buries the ice that's at `point` before event `first`.
 spec fn is_buried(events: [Event], count: Int, first: Int, point: Vector) -> Bool {
   any i in first..count { buries(events[i], carried(events[first..i], point)) }
 }
