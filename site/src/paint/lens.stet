@@ -60,6 +60,10 @@ fn mark_at(tide: Tide, place: Vector, blur: F64) -> F64 {
 // The marks are in rings of latitude, with fewer in each ring toward the poles.
 fn nearest_mark(place: Vector) -> Vector {
   latitude = (latitude_of(place) / degrees_between_marks).round() * degrees_between_marks
-  spacing = 360.0 / max((360.0 / degrees_between_marks * latitude.to_radians().cos()).round(), 1.0)
-  point_at(latitude, (longitude_of(place) / spacing).round() * spacing)
+  count = max((360.0 / degrees_between_marks * latitude.to_radians().cos()).round(), 1.0)
+
+  // 180°E and 180°W have to give the very same point. Where the stretch is equal all round, the
+  // least difference would turn the mark's two halves different ways.
+  number = (longitude_of(place) / 360.0 * count).round().floor_mod(count)
+  point_at(latitude, 360.0 * number / count)
 }

@@ -1,3 +1,4 @@
+import ../moon/recipe { Preset }
 import ../moon/tide { Bulge }
 
 test "where the ice is stretched from north to south, the marks point that way" {
@@ -5,6 +6,15 @@ test "where the ice is stretched from north to south, the marks point that way" 
   expect mark_at(tide, point_at(41.0, 0.0), 0.001) == 1.0
   expect mark_at(tide, point_at(39.0, 0.0), 0.001) == 1.0
   expect mark_at(tide, point_at(40.0, 1.0), 0.001) == 0.0
+}
+
+test "a locked moon's mark at 0°N 180° isn't bent in the middle, in any age" {
+  tide = Tide.during(Preset.locked.recipe(6), each(1..=24))
+  for degrees in 5..180 by 10 {
+    (north, east) = (F64(degrees).to_radians().cos(), F64(degrees).to_radians().sin())
+    eastern_half = mark_at(tide, point_at(north, east - 180.0), 0.001)
+    expect eastern_half.is_near(mark_at(tide, point_at(-north, 180.0 - east), 0.001), 1e-9)
+  }
 }
 
 test "the ages run from violet to yellow, as their key does" {

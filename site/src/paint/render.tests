@@ -46,6 +46,15 @@ test "no color jumps at a meridian" {
   }
 }
 
+// With no drift, the ice at 0°N 180° is stretched equally in every direction.
+test "the strain mark that's on a locked moon's edges has no seam" {
+  recipe = Recipe { seed: 41, strain: each(1, 72), impacts: 0, drift: 0 }
+  shot = Shot { recipe, tick: 0, lens: :strain, framing: :map(0.0) }
+  for row in 124..132 {
+    expect look_alike(row_by_degrees(shot, -1e-9, row), row_by_degrees(shot, 1e-9, row))
+  }
+}
+
 test "the strain lens is orange just where the age's tide is stronger than the ice" {
   // Age 0 shows the tide that's coming, and every other age has its own from its first moment.
   (tick, age) = each((0, 1), (end_of(1), 1), (end_of(8) + 1, 9), (end_of(9), 9), (end_of(24), 24))
