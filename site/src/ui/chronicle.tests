@@ -138,6 +138,18 @@ test "the band that's painted is the one whose story is told" {
   expect tab.has_text(css(".chronicle"), "by {strain.amount.ceil()} ppm, past its strength of 40.")
 }
 
+test "a picked band is marked on the night side, and in the Strain view" {
+  set_time_limit(120s)
+  tab = open_tab("/")
+  tab.set_frame_rate(4)
+  tab.click(css(".chronicle button", showing: "Aduin Band"))
+  wait(1s)
+  tab.type("Sun on the portrait", "125")
+  at_night = is_marked(tab, 0.5, 0.5)
+  tab.click("Strain")
+  expect (at_night, is_marked(tab, 0.5, 0.5)) == (true, true)
+}
+
 // Opens a story on the opening moon, from the list of the age that the scar was made in.
 fn open_story(name: Str, age: Int) -> BrowserTab {
   tab = open_tab("/?moon=6&strain=75&impacts=4&drift=16")
