@@ -1,6 +1,8 @@
+import random
 import ../moon/recipe { Recipe }
 import ../moon/samples { band, crater_at, equator_crack, north_by }
-import ../moon/sphere { Chart }
+import ../moon/sphere { Chart, latitude_of, longitude_of }
+import ../moon/story { origin_now }
 import ../moon/strata { maker_of }
 import ../moon/timeline { Tick, end_of }
 import ./lens { Lens }
@@ -118,6 +120,41 @@ test "in any picture, a feature is painted as it would be if nothing had come be
   }
 
   expect makers.size >= 8
+}
+
+// One tile's row of pixels near the middle of a picture, and the ground under each.
+fn middle_pixels(shot: Shot, row: Size) -> List<(Probe, List<u8>)> {
+  tide = Tide.during(shot.recipe, 24)
+  scene = Scene { shot, projection: project(shot, 4000, 2000), layers: layers_of(shot), tide }
+  var strip = Strip { width: 4000, top: row, bytes: List.filled(4 * 4000, u8(255)) }
+  scene.paint_tile(edit strip, 1994, row, row + 1)
+  List.filled_by(tile_size, i => {
+    probe = scene.probe_at(1994 + i, row) else panic("the middle is ground")
+    (probe, copy strip.bytes[4 * (1994 + i)..][..4])
+  })
+}
+
+test "in any picture, a picked scar's ground is marked, and younger ground isn't" (recipe: Recipe) {
+  set_time_limit(120s)
+  events = History.grow(recipe).events
+  if events.is_empty() { return }
+  var rng = random.new(recipe.seed)
+  for shown in Lens.all {
+    index = rng.below(events.size)
+    place = origin_now(events, index)
+    (latitude, longitude) = (latitude_of(place), longitude_of(place))
+    globe = Framing.globe(Camera { latitude, longitude }, rng.between(-140, 140))
+    map_row = ((90.0 - latitude) / 180.0 * 2000.0).to_int_clamped(0, 1999)
+    for (framing, row) in [(globe, 1000), (Framing.map(longitude), map_row)] {
+      shot = Shot { recipe, lens: shown, framing }
+      unpicked = middle_pixels(shot, row)
+      for i, (probe, pixel) in middle_pixels(Shot { ..shot, chosen: index }, row) {
+        maker = sole_maker(events, probe.place, 2.0 * probe.blur) else continue
+        if maker == index { expect pixel[1] > 120 and pixel[1] / 2 > pixel[0] }
+        if maker > index { expect pixel == unpicked[i].1 }
+      }
+    }
+  }
 }
 
 test "this age's features are fresh, and older ones are more faded" (recipe: Recipe, tick: Tick) {
