@@ -17,15 +17,25 @@ pub data Tint { color: Color = rgb(0.0, 0.0, 0.0), amount: F64 = 0.0 }
 
 // An event, and how it looks at the time that's shown. Its dust is the stain or the ejecta that it
 // leaves on the ground round it.
-pub data Layer { event: Event, weathering: F64 = 0.0, tint: Tint = Tint {}, has_dust: Bool = true }
+pub data Layer {
+  event: Event,
+  weathering: F64 = 0.0,
+  tint: Tint = Tint {},
+  has_dust: Bool = true,
+  is_picked: Bool = false,
+}
 
-// A probe is sealed once a feature has filled its whole pixel.
+// A probe is sealed once a feature has filled its whole pixel. `unfilled` is the share that no
+// feature's ground has taken yet, and `picked` is the picked scar's share. Younger dust takes from
+// neither, so it can't hide the scar's mark.
 pub data Probe {
   place: Vector,
   blur: F64,
   color: Color = rgb(0.0, 0.0, 0.0),
   slope: Vector = vec3(0.0, 0.0, 0.0),
   clearness: F64 = 1.0,
+  unfilled: F64 = 1.0,
+  picked: F64 = 0.0,
   is_sealed: Bool = false,
 }
 
@@ -59,12 +69,16 @@ fn Probe.meet_crack(edit self, crack: Crack, layer: Layer) {
   outside = bank.offset.abs() - bank.gap
   if outside < @blur / 2.0 and bank.gap > 0.0 {
     coat = coats.crack_coat(crack, bank, layer.weathering, @blur)
-    @add_beneath(coat.roughened(@place, @blur), layer.tint)
+    @add_ground(coat, layer)
     @is_sealed = outside <= -@blur / 2.0
   }
 
   if layer.has_dust and not @is_sealed and bank.offset.abs() < coats.stain_reach(bank) {
-    @add_beneath(coats.stain_coat(bank, layer.weathering), layer.tint)
+    stain = coats.stain_coat(bank, layer.weathering)
+    @add_beneath(stain, layer.tint)
+
+    // A thin crack needs its stain to stand out, but a crater's ejecta would blur its pieces.
+    if layer.is_picked { @picked += @unfilled * stain.opacity }
   }
 
   @place = bank.before
@@ -79,7 +93,7 @@ fn Probe.meet_crater(edit self, crater: Crater, layer: Layer) {
   outside = from_center - crater.radius
   if outside < @blur / 2.0 {
     coat = coats.crater_coat(crater, @place, layer.weathering, @blur)
-    @add_beneath(coat.roughened(@place, @blur), layer.tint)
+    @add_ground(coat, layer)
     @is_sealed = outside <= -@blur / 2.0
   }
 
@@ -92,6 +106,13 @@ pub fn Probe.meet_shell(edit self, seed: Int, tint: Tint) {
   claim if old @is_sealed { identical(self, old self) }
 
   if not @is_sealed { @add_beneath(coats.shell_coat(@place, seed, @blur), tint) }
+}
+
+fn Probe.add_ground(edit self, coat: Coat, layer: Layer) {
+  @add_beneath(coat.roughened(@place, @blur), layer.tint)
+  share = @unfilled * coat.opacity
+  if layer.is_picked { @picked += share }
+  @unfilled -= share
 }
 
 fn Probe.add_beneath(edit self, coat: Coat, tint: Tint) {

@@ -47,10 +47,10 @@ fn project(shot: Shot, width: Size, height: Size) -> Projection {
 fn layers_of(shot: Shot) -> List<Layer> {
   var layers = events_at(History.grow(shot.recipe), shot.tick).map(event => layer_for(event, shot))
   if shot.chosen is some(index) {
-    layers[index].tint = Tint { color: lens.highlight, amount: 0.8 }
+    layers[index].is_picked = true
 
-    // A thin crack needs its stain to stand out, but a crater's ejecta would blur its pieces.
-    layers[index].has_dust = layers[index].event.feature is :crack(_)
+    // Its stain is part of a crack's mark, even in a lens that shows no other dust.
+    if layers[index].event.feature is :crack(_) { layers[index].has_dust = true }
   }
 
   layers
@@ -102,10 +102,16 @@ fn Scene.probe_at(self, column: Size, row: Size) -> Probe? {
 }
 
 fn Scene.shade(self, probe: Probe, ground: Vector, column: Size, row: Size) -> Color {
-  lit = @lit(probe, ground)
+  lit = marked(@lit(probe, ground), probe, ground)
   :globe(globe, _) = @projection else return lit
   coverage = globe.coverage(F64(column) + 0.5, F64(row) + 0.5)
   if coverage < 1.0 { @backdrop(column, row).mix(lit, coverage) } else { lit }
+}
+
+// The mark goes on last, so that neither night nor a lens's colors can hide it.
+fn marked(lit: Color, probe: Probe, ground: Vector) -> Color {
+  if probe.picked == 0.0 { return lit }
+  lit.mix(light.hillshaded(lens.highlight, ground, probe.slope * 0.3), 0.8 * probe.picked)
 }
 
 // Only the natural portrait has a night side, since false colors have to be read everywhere.
