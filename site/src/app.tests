@@ -41,6 +41,17 @@ test "a preset sets the forces, and another moon keeps them" {
   expect tab.texts(css(".presets [aria-pressed=true]")) == ["Battered"]
 }
 
+test "Back returns to the moon that another one replaced" {
+  set_time_limit(120s)
+  tab = open_tab("/?moon=606&strain=0&impacts=7&drift=5")
+  tab.click("Another moon")
+  wait(1s)
+  expect tab.texts(css(".stage h2")) != ["Manemar"]
+  tab.back()
+  expect tab.address() == "/?moon=606&strain=0&impacts=7&drift=5"
+  expect tab.texts(css(".stage h2")) == ["Manemar"]
+}
+
 test "the page fits a phone and a tablet" {
   set_time_limit(120s)
   tab = open_tab("/?strain=0")
