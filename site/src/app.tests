@@ -1,4 +1,4 @@
-import test_tabs { css, open_tab, wait }
+import test_tabs { BrowserTab, css, open_tab, wait }
 import ./driving { open_moon, point_round_handle }
 
 with test_tabs
@@ -50,6 +50,48 @@ test "Back returns to the moon that another one replaced" {
   tab.back()
   expect tab.address() == "/?moon=606&strain=0&impacts=7&drift=5"
   expect tab.texts(css(".stage h2")) == ["Manemar"]
+}
+
+fn moon_shown(tab: BrowserTab) -> List<Text> {
+  tab.texts(css(".stage hgroup, [aria-label=Forces] .reading"))
+}
+
+test "Back and Forward retrace every change to the moon, whichever control made it" {
+  set_time_limit(120s)
+  tab = open_tab("/")
+  tab.type("Age", "1")
+  var moons: List<List<Text>> = [moon_shown(tab)]
+  controls = tab.texts(css("[aria-label=Forces] button")).reversed()
+    + tab.texts(css("[aria-label=Forces] .slider span:first-child"))
+  expect controls.size >= 8
+
+  // Each is used twice. That makes two other moons, but a preset has nothing more to change.
+  for control in controls {
+    for _ in 0..2 {
+      if tab.attribute(control, "type") == "range" {
+        tab.point_at(control, if moons.size % 2 == 0 { 20.0 } else { 240.0 }, 8.0)
+        tab.pointer_down()
+        tab.point_at(control, if moons.size % 2 == 0 { 70.0 } else { 220.0 }, 8.0)
+        tab.pointer_up()
+      } else {
+        tab.press_in(control, "enter")
+      }
+
+      wait(1s)
+      if moons.last() != moon_shown(tab) { moons.push(moon_shown(tab)) }
+    }
+  }
+
+  expect moons.size >= 13
+  for moon in moons[..moons.size - 1].reversed() {
+    tab.back()
+    expect moon_shown(tab) == moon
+  }
+
+  for moon in moons[1..] {
+    tab.forward()
+    expect moon_shown(tab) == moon
+  }
 }
 
 test "the page fits a phone and a tablet" {
