@@ -14,7 +14,7 @@ pub view Forces() {
       amount={recipe.strain}
       reading="{recipe.strain} ppm"
       hint={strain_hint(recipe)}
-      on.slide={making.set_recipe(Recipe { ..making.recipe, strain: value })}
+      on.slide={making.set_recipe(Recipe { ..making.recipe, strain: value }, slider: "strain")}
     />
     <Slider
       label="Impacts"
@@ -22,7 +22,7 @@ pub view Forces() {
       amount={recipe.impacts}
       reading="{recipe.impacts} per age"
       hint="Each crater waits for a crack to split it."
-      on.slide={making.set_recipe(Recipe { ..making.recipe, impacts: value })}
+      on.slide={making.set_recipe(Recipe { ..making.recipe, impacts: value }, slider: "impacts")}
     />
     <Slider
       label="Shell drift"
@@ -30,7 +30,7 @@ pub view Forces() {
       amount={recipe.drift}
       reading="{recipe.drift}° per age"
       hint="Turns new ice to the tide, and shears it."
-      on.slide={making.set_recipe(Recipe { ..making.recipe, drift: value })}
+      on.slide={making.set_recipe(Recipe { ..making.recipe, drift: value }, slider: "drift")}
     />
     <div class="presets" role="group" aria-label="Presets">
       for preset in Preset.all {
