@@ -130,3 +130,16 @@ test "a picked scar isn't marked in a saved picture" {
   tab.click("Save the flat map")
   expect_saved(tab, Shot { recipe: small_moon, tick: end_of(2), framing: :map(0.0) })
 }
+
+test "a moon that's stopped early in its last age isn't saved as the final moon" {
+  set_time_limit(120s)
+  tab = open_tab("/?strain=0")
+  tab.set_frame_rate(2)
+  tab.click(css(".chronicle li:nth-of-type(1) button"))
+  tab.click("Watch it happen")
+  wait(6s)
+  expect tab.is_visible("0 cracks and 93 craters")
+  tab.click("Save the portrait")
+  expect becomes_true(30s, () => tab.downloads().size > 0)
+  expect tab.downloads()[0].name == "sarus-during-age-24-globe.png"
+}
