@@ -1,4 +1,4 @@
-import test_tabs { css, open_tab, wait }
+import test_tabs { BrowserTab, css, open_tab, wait }
 import ../driving { color_on_stage, point_round_handle }
 
 with test_tabs
@@ -32,6 +32,42 @@ test "playing starts over from the end, pauses, and gives way to the slider" {
   tab.click("Play")
   wait(3s)
   expect tab.value("Age") == "24" and tab.is_visible("Grow it again")
+}
+
+// The moon has three craters an age, so the count shows whether all of an age is there.
+fn expect_true_labels(tab: BrowserTab) {
+  age = tab.value("Age").to_int() else panic("the slider has no number")
+  labels = tab.texts(css(".age, .chronicle h2"))
+  if tab.is_visible("0 cracks and {3 * age} craters") {
+    expect labels == ["Age {age} of 24", "What happened in age {age}"]
+  } else {
+    expect labels == ["During age {age}", "So far in age {age}"]
+  }
+}
+
+test "wherever time is stopped, the page says whether all of the age is there" {
+  set_time_limit(120s)
+  tab = open_tab("/?strain=0&impacts=3")
+  tab.set_frame_rate(4)
+  for age in [1, 9, 24] {
+    for event in 1..=3 {
+      tab.type("Age", "{age - 1}")
+      tab.type("Age", "{age}")
+      expect_true_labels(tab)
+      tab.click(css(".chronicle li:nth-of-type({event}) button"))
+      tab.click("Watch it happen")
+      wait(3500ms)
+      tab.click("Close the story")
+      expect_true_labels(tab)
+    }
+  }
+
+  tab.type("Age", "5")
+  tab.click("Play")
+  wait(750ms)
+  tab.click("Pause")
+  expect tab.value("Age") == "6"
+  expect_true_labels(tab)
 }
 
 test "a crater of age 3 is painted from that age on" {
