@@ -152,7 +152,7 @@ canvas { display: block; width: 100%; aspect-ratio: 2; contain: size }
 
 .age {
   flex: none;
-  width: 6rem;
+  width: 6.5rem;
   text-align: right;
   white-space: nowrap;
   color: var(--muted-foreground);

@@ -67,6 +67,17 @@ pub fn events_at(history: History, tick: Tick) -> List<Event> {
   begun
 }
 
+// Whether all that happens in this tick's age has happened.
+pub fn is_age_finished(history: History, tick: Tick) -> Bool {
+  spec shown = events_at(history, tick)
+  claim result == every i, event in history.events {
+    if event.age <= age_at(tick) { i < shown.size and shown[i].growth == 1.0 }
+  }
+
+  count = history.count_through(age_at(tick))
+  count == 0 or turn_of(history, count - 1).1 <= tick
+}
+
 fn part_done(ticks: Int, length: Int) -> F64 {
   proved require 0 < ticks <= length <= ticks_per_age
   claim 0.0 < result <= 1.0 and (result == 1.0) == (ticks == length)

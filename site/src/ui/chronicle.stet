@@ -17,7 +17,13 @@ view AgeEvents() {
   first = making.history.count_through(playback.age - 1)
 
   <h2>
-    if playback.age == 0 { "The unmarked shell" } else { "What happened in age {playback.age}" }
+    if playback.age == 0 {
+      "The unmarked shell"
+    } else if playback.is_partway {
+      "So far in age {playback.age}"
+    } else {
+      "What happened in age {playback.age}"
+    }
   </h2>
   if playback.age == 0 {
     <p class="muted">"Nothing has touched this ice yet. Press Play, or slide through the ages."</p>

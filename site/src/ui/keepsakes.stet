@@ -39,19 +39,21 @@ action save(plate: Plate) {
 
   // All of this is read before the wait, since the moon may be changed while it's being painted.
   shot = Shot { ..viewing.shot_of(plate), chosen: none }
-  (name, age, tally) = (making.name, playback.age, Tally.of(playback.events))
+  (name, tally) = (making.name, Tally.of(playback.events))
+  time = if playback.is_partway { "During age {playback.age}" } else { "Age {playback.age}" }
   (width, height) = print_size(plate)
 
   sheet = await develop(shot, width, height, () => true) else return
   if plate is :globe {
-    add_caption(sheet, name, "Age {age} of {last_age}, with {tally.in_words()}")
+    add_caption(sheet, name, "{time} of {last_age}, with {tally.in_words()}")
   }
 
   png = await sheet.convert_to_blob(type: "image/png") catch _ {
     return toasts.show("This browser couldn't make the picture.", kind: :error)
   }
 
-  Files.download(File([png], "{name.lower_ascii()}-age-{age}-{plate.name}.png", type: "image/png"))
+  file_name = "{name} {time} {plate.name}.png".lower_ascii().replace(" ", "-")
+  Files.download(File([png], file_name, type: "image/png"))
 }
 
 fn add_caption(sheet: OffscreenCanvas, title: Str, detail: Str) {

@@ -28,7 +28,11 @@ pub view TimeBar() {
         on.input={playback.show_age(value)}
       />
     </div>
-    <p class="age">"Age " <strong>"{playback.age}"</strong> " of {last_age}"</p>
+    <p class="age">
+      if playback.is_partway { "During age " } else { "Age " }
+      <strong>"{playback.age}"</strong>
+      if not playback.is_partway { " of {last_age}" }
+    </p>
   </section>
 }
 

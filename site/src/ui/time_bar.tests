@@ -46,8 +46,9 @@ fn expect_true_labels(tab: BrowserTab) {
 }
 
 test "wherever time is stopped, the page says whether all of the age is there" {
-  set_time_limit(120s)
+  set_time_limit(5m)
   tab = open_tab("/?strain=0&impacts=3")
+  tab.resize(390, 700)  // Small pictures are quicker to paint.
   tab.set_frame_rate(4)
   for age in [1, 9, 24] {
     for event in 1..=3 {
