@@ -139,3 +139,16 @@ test "nothing on the stage covers the globe on any phone, even with a long name 
     }
   }
 }
+
+// The globe takes every touch and turn of the wheel, so the page can be scrolled only beside it.
+// This is how many pixels of the window it leaves, up or across, when it fills as much as it can.
+fn room_to_scroll(tab: BrowserTab, width: Int, height: Int) -> F64 {
+  tab.resize(width, height)
+  globe = tab.bounding_box(css(".globe"))
+  max(F64(width) - globe.width, F64(height) - globe.height)
+}
+
+test "a phone that's on its side can be scrolled past the globe" {
+  set_time_limit(120s)
+  expect room_to_scroll(open_tab("/?strain=0"), 844, 340) >= 44.0
+}
