@@ -152,3 +152,11 @@ test "a phone that's on its side can be scrolled past the globe" {
   set_time_limit(120s)
   expect room_to_scroll(open_tab("/?strain=0"), 844, 340) >= 44.0
 }
+
+test "in a window of any shape, the globe leaves a finger's room to scroll by" {
+  set_time_limit(120s)
+  tab = open_tab("/?strain=0&impacts=0")
+  for width in [320, 390, 568, 639, 640, 844, 1087, 1088, 1400] {
+    for height in [256, 340, 420, 548, 800] { expect room_to_scroll(tab, width, height) >= 44.0 }
+  }
+}
