@@ -232,23 +232,29 @@ canvas { display: block; width: 100%; aspect-ratio: 2; contain: size }
   .observatory {
     grid-template:
       "masthead masthead" auto
-      "stage    stage" clamp(24rem, 70svh, 100vw + 5rem)
+      "stage    stage" auto
       "timeline timeline" auto
       "controls notebook" auto / minmax(0, 1fr) minmax(0, 1fr);
     height: auto;
   }
 
   .masthead { padding-block: 0.9rem }
+  .stage { height: clamp(24rem, 70svh, 100vw + 5rem) }
+
+  /* The globe takes every touch, so some of the window has to be left to scroll by. */
+  .stage:has(.globe) { max-height: calc(100svh - 3.5rem) }
   .stage, .time-bar { border-inline: 0 }
   .time-bar { border-bottom-width: 1px }
 }
 
 @media (width < 40rem) {
   /* The stage is tall enough for the moon's name to fit under the globe. */
+  .stage { height: calc(100vw + 7.5rem) }
+
   .observatory {
     grid-template:
       "masthead" auto
-      "stage" calc(100vw + 7.5rem)
+      "stage" auto
       "timeline" auto
       "controls" auto
       "notebook" auto / minmax(0, 1fr);
