@@ -105,6 +105,33 @@ test "a click on the map or the globe picks the feature that's painted there" {
   expect tab.texts(css(".chronicle h2")) == ["Galos Crater"] and is_marked(tab, x, y)
 }
 
+test "a right click, which opens the browser's menu, neither picks a scar nor closes its story" {
+  set_time_limit(120s)
+  tab = open_cratered_moon()
+  tab.click("5 Galos Crater 213 km wide")
+  wait(1s)
+  tab.point_at(css(".globe"), 5.0, 300.0)
+  tab.right_click(css(".globe"))
+  expect tab.texts(css(".chronicle h2")) == ["Galos Crater"]
+  tab.press("escape")
+  tab.hover(css(".globe"))
+  tab.right_click(css(".globe"))
+  expect tab.texts(css(".chronicle h2")) == ["What happened in age 3"]
+}
+
+test "a press with Ctrl held, which opens a Mac's menu, doesn't take hold of the globe" {
+  set_time_limit(120s)
+  tab = open_cratered_moon()
+  tab.click("5 Galos Crater 213 km wide")
+  wait(1s)
+  tab.hover(css(".globe"))
+  tab.key_down("ctrl")
+  tab.pointer_down()
+  tab.key_up("ctrl")
+  tab.point_at(css(".globe"), 100.0, 100.0)
+  expect is_marked(tab, 0.5, 0.5)
+}
+
 test "on a phone, picking an event brings the moon back into view" {
   set_time_limit(120s)
   tab = open_cratered_moon()
