@@ -67,7 +67,7 @@ view Viewport(plate: Plate) {
     aria-label="{plate.label} of {making.name} in age {playback.age}"
     tabindex="0"
     shot={viewing.shot_of(plate)}
-    on.pointerdown={@pointers.press(event)}
+    on.pointerdown={if is_plain_press(event) { @pointers.press(event) }}
     on.pointermove={
       if @pointers.move(event) is some(motion) { follow(motion, event.width, event.height) }
     }
@@ -77,6 +77,9 @@ view Viewport(plate: Plate) {
     on.keydown={press_key(event)}
   />
 }
+
+// Another button, or Ctrl on a Mac, opens the browser's menu, which can swallow the release.
+fn is_plain_press(event: PointerEvent) -> Bool { event.button == 0 and not event.ctrl }
 
 fn choose_under(event: PointerEvent) {
   choosing.clear()
