@@ -105,6 +105,19 @@ test "a click on the map or the globe picks the feature that's painted there" {
   expect tab.texts(css(".chronicle h2")) == ["Galos Crater"] and is_marked(tab, x, y)
 }
 
+test "Enter picks the scar in the middle of the globe, so the keys alone can ask what one is" {
+  set_time_limit(120s)
+  tab = open_cratered_moon()
+
+  // Each press turns the globe by 12.7°, so these go from 12°N 0° to 12°N 165.5°W. Zoomed in, they
+  // turn it by half as much, and end at 5.6°N 159.2°W.
+  for _ in 0..13 { tab.press_in(css(".globe"), "left") }
+  tab.press("enter")
+  expect tab.has_text(css(".toasts"), "That's the original shell")
+  for key in ["+", "right", "down", "enter"] { tab.press(key) }
+  expect tab.texts(css(".chronicle h2")) == ["Galos Crater"] and is_marked(tab, 0.55, 0.5)
+}
+
 test "a right click, which opens the browser's menu, neither picks a scar nor closes its story" {
   set_time_limit(120s)
   tab = open_cratered_moon()
