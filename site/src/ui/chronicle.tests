@@ -118,6 +118,24 @@ test "Enter picks the scar in the middle of the globe, so the keys alone can ask
   expect tab.texts(css(".chronicle h2")) == ["Galos Crater"] and is_marked(tab, 0.55, 0.5)
 }
 
+test "wherever the keys take the globe, Enter opens the story that a click in its middle does" {
+  set_time_limit(120s)
+  tab = open_tab("/?strain=100&impacts=12")
+  tab.resize(390, 700)
+  var headings = Set<List<Text>>()
+  for key in ["left", "left", "up", "+", "up", "right", "+", "+", "down", "left", "0", "down"] {
+    tab.press_in(css(".globe"), key)
+    tab.press("enter")
+    by_key = tab.texts(css(".chronicle h2"))
+    tab.press("escape")
+    click_stage(tab, 0.5, 0.5)
+    expect by_key == tab.texts(css(".chronicle h2"))
+    headings.add(by_key)
+  }
+
+  expect headings.size >= 5
+}
+
 test "a right click, which opens the browser's menu, neither picks a scar nor closes its story" {
   set_time_limit(120s)
   tab = open_cratered_moon()
