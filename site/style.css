@@ -120,11 +120,25 @@ canvas { display: block; width: 100%; aspect-ratio: 2; contain: size }
 
 .frame canvas { cursor: grab; touch-action: none; outline-offset: -2px }
 .frame canvas:active { cursor: grabbing }
+
+/* Enter picks the scar that's in this sight. */
+.frame:has(.globe:focus-visible)::after {
+  content: "";
+  position: absolute;
+  inset: calc(50% - 10px);
+  border: 2px solid white;
+  border-radius: 50%;
+  box-shadow: 0 0 0 2px var(--space);
+  pointer-events: none;
+}
+
 .frame .map, .meridians { width: min(100cqw, 200cqh - 18rem) }
 .frame .map { touch-action: pan-y }
 
 .hint, .meridians { margin: 0; font-size: 0.8rem; color: var(--muted-foreground) }
 .hint { position: absolute; inset: 0.8rem 1rem auto auto; pointer-events: none }
+.for-keys, .stage:has(.globe:focus-visible) .hint:not(.for-keys) { visibility: hidden }
+.stage.unzoomed:has(.globe:focus-visible) .for-keys { visibility: visible }
 
 .meridians {
   display: grid;

@@ -1,4 +1,5 @@
 // The large picture, and the gestures that move it.
+import browser
 import extra/gestures { Motion }
 import extra/zoomable/buttons
 import widgets/tabs
@@ -40,6 +41,7 @@ pub view Stage() {
     } else if viewing.camera == Camera {} {
       <p class="hint">"Drag to turn, and scroll or pinch to zoom."</p>
     }
+    <p class="hint for-keys">"Arrows turn, + and - zoom, and Enter picks."</p>
     <hgroup><h2>{making.name}</h2><p>{Tally.of(playback.events).in_words()}</p></hgroup>
     if viewing.plate is :globe {
       <buttons.Buttons
@@ -63,6 +65,7 @@ view Viewport(plate: Plate) {
   var pointers = gestures.Pointers.new()
 
   <Picture
+    id="picture"
     class={plate.name}
     aria-label="{plate.label} of {making.name} in age {playback.age}"
     tabindex="0"
@@ -71,19 +74,29 @@ view Viewport(plate: Plate) {
     on.pointermove={
       if @pointers.move(event) is some(motion) { follow(motion, event.width, event.height) }
     }
-    on.pointerup={if @pointers.lift(event) { choose_under(event) }}
+    on.pointerup={
+      if @pointers.lift(event) { choose_at(event.x, event.y, event.width, event.height) }
+    }
     on.pointercancel={@pointers.cancel(event)}
     on.wheel={turn_wheel(event)}
     on.keydown={press_key(event)}
+    on.keydown.enter={if plate is :globe { choose_in_middle() }}
   />
 }
 
 // Another button, or Ctrl on a Mac, opens the browser's menu, which can swallow the release.
 fn is_plain_press(event: PointerEvent) -> Bool { event.button == 0 and not event.ctrl }
 
-fn choose_under(event: PointerEvent) {
+// This is the keyboard's click. style.css draws a sight there.
+fn choose_in_middle() {
+  picture = document.get_element_by_id("picture") else panic("the picture has the focus")
+  box = picture.get_bounding_client_rect()
+  choose_at(box.width / 2.0, box.height / 2.0, box.width, box.height)
+}
+
+fn choose_at(x: F64, y: F64, width: F64, height: F64) {
   choosing.clear()
-  (place, pixel_size) = ground_under(event) else return
+  (place, pixel_size) = ground_under(x, y, width, height) else return
   match maker_near(playback.events, place, tolerance_pixels * pixel_size) {
     some(index) => choosing.choose(index)
     none => toasts.show("That's the original shell, older than every scar.", duration: 3s)
@@ -91,18 +104,15 @@ fn choose_under(event: PointerEvent) {
 }
 
 // The ground that's pointed at, and the size of a pixel there. It's none in the sky.
-fn ground_under(event: PointerEvent) -> (Vector, F64)? {
+fn ground_under(x: F64, y: F64, width: F64, height: F64) -> (Vector, F64)? {
   if viewing.plate is :globe {
-    globe = Globe(viewing.camera, event.width, event.height)
-    return (try globe.ground_at(event.x, event.y), 1.0 / globe.radius)
+    globe = Globe(viewing.camera, width, height)
+    return (try globe.ground_at(x, y), 1.0 / globe.radius)
   }
 
-  (width, height) = (event.width.to_int_clamped(2), event.height.to_int_clamped(1))
-  map = FlatMap { center: viewing.map_center, width, height }
-  (
-    map.ground_at(event.x.to_int_clamped(0, width - 1), event.y.to_int_clamped(0, height - 1)),
-    map.pixel_size(),
-  )
+  (columns, rows) = (width.to_int_clamped(2), height.to_int_clamped(1))
+  map = FlatMap { center: viewing.map_center, width: columns, height: rows }
+  (map.ground_at(x.to_int_clamped(0, columns - 1), y.to_int_clamped(0, rows - 1)), map.pixel_size())
 }
 
 fn follow(motion: Motion, width: F64, height: F64) {

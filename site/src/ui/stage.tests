@@ -81,6 +81,14 @@ test "the wheel, a pinch and the + and - keys each zoom the globe" {
   expect not tab.is_visible(css(".stage.unzoomed"))
 }
 
+test "the keys' hint shows once they're used on the globe" {
+  set_time_limit(120s)
+  tab = open_moon("/?strain=0&impacts=0")
+  expect tab.texts(css(".hint")) == ["Drag to turn, and scroll or pinch to zoom."]
+  tab.press_in(css(".globe"), "0")
+  expect tab.texts(css(".hint")) == ["Arrows turn, + and - zoom, and Enter picks."]
+}
+
 test "the arrow keys look east and west along the map" {
   set_time_limit(120s)
   tab = open_moon("/?strain=0&impacts=0")
