@@ -8,6 +8,20 @@ test "where the ice is stretched from north to south, the marks point that way" 
   expect mark_at(tide, point_at(40.0, 1.0), 0.001) == 0.0
 }
 
+test "a mark is a straight bar, along the stretch at its middle" {
+  tide = Tide.during(Preset.restless.recipe(6), each(1, 24))
+  middle = nearest_mark(point_at(each(-60.0, 0.0, 30.0), each(-100.0, 20.0, 70.0)))
+  stretch = tide.stretch_at(middle)
+  if stretch.amount <= 0.0 { return }
+  across = stretch.direction.cross(middle)
+  for part in [-0.9, -0.4, 0.4, 0.9] {
+    for (aside, cover) in [(-0.0031, 0.0), (-0.0029, 1.0), (0.0029, 1.0), (0.0031, 0.0)] {
+      place = middle + stretch.direction * (part * 0.0006 * stretch.amount) + across * aside
+      expect mark_at(tide, place.normalize_or_zero(), 1e-6) == cover
+    }
+  }
+}
+
 test "a locked moon's mark at 0°N 180° isn't bent in the middle, in any age" {
   tide = Tide.during(Preset.locked.recipe(6), each(1..=24))
   for degrees in 5..180 by 10 {

@@ -143,3 +143,32 @@ test "a moon that's stopped early in its last age isn't saved as the final moon"
   expect becomes_true(30s, () => tab.downloads().size > 0)
   expect tab.downloads()[0].name == "sarus-during-age-24-globe.png"
 }
+
+// Where the lettering in one row of a saved portrait ends, or 0 if it has none. The ground is in
+// the Ages lens, which has no white of its own.
+fn lettering_end(saved: Bitmap, row: Size) -> Int {
+  var end = 0
+  for column, pixel in saved.row(row).chunks(4) {
+    if pixel[0] > 200 and pixel[2] > 200 { end = column }
+  }
+
+  end
+}
+
+test "the portrait's caption has a name and a line below, which says more partway through an age" {
+  set_time_limit(5m)
+  tab = open_tab("/?strain=0&impacts=0")
+  tab.set_frame_rate(4)
+  tab.click("Ages")
+  tab.click("Zoom in")  // This leaves no stars.
+  tab.click("Save the portrait")
+  expect becomes_true(30s, () => tab.downloads().size == 1)
+  tab.click("Grow it again")
+  wait(750ms)
+  tab.click("Save the portrait")
+  tab.click("Pause")
+  expect becomes_true(30s, () => tab.downloads().size == 2)
+  saved = tab.downloads().map(file => Bitmap.from_png(file.body))
+  expect 200 < lettering_end(saved[0], 1920) == lettering_end(saved[1], 1920)
+  expect 500 < lettering_end(saved[0], 1984) < lettering_end(saved[1], 1984) - 40
+}
