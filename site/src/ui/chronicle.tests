@@ -307,3 +307,18 @@ test "a battered moon's oldest stories agree with a survey of what's left" {
 
   expect wiped_count > 0
 }
+
+test "a story opens at its name, however far down the last one was read" {
+  set_time_limit(120s)
+  tab = open_tab("/?moon=606&strain=100&impacts=12&drift=40")
+  tab.resize(1280, 560)
+  tab.set_frame_rate(4)
+  tab.type("Age", "1")
+  tab.click(css(".chronicle button", showing: "Belina Band"))
+  tab.type("Age", "24")
+  tab.scroll_by(css(".notebook"), 0.0, 400.0)
+  wait(1s)
+  expect tab.bounding_box(css(".chronicle h2")).y < 0.0
+  tab.click(css(".chronicle button", showing: "Peloch Band"))
+  expect tab.bounding_box(css(".chronicle h2")).y >= 0.0
+}
