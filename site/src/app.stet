@@ -19,7 +19,7 @@ view Page() {
     <div class="controls"><Forces/><Looks/><Keepsakes/></div>
     <Stage/>
     <TimeBar/>
-    <aside class="notebook"><Inset/><Chronicle/></aside>
+    <aside id="notebook" class="notebook"><Inset/><Chronicle/></aside>
     <toasts.ToastList/>
   </main>
 }

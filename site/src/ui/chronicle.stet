@@ -8,6 +8,12 @@ import ../state/playback
 import ../state/viewing
 
 pub view Chronicle() {
+  task start_at_top {
+    restart on choosing.chosen
+
+    Window.scroll("notebook", 0, 0)
+  }
+
   <section class="chronicle stack" tabindex="-1">
     if choosing.chosen is some(index) { <Story index={index}/> } else { <AgeEvents/> }
   </section>
