@@ -15,7 +15,11 @@ pub live age = age_at(@tick)
 pub live is_playing = @run is not none
 
 // An age that's playing never counts as finished, or the page's words would flicker at its end.
-pub live is_partway = if @is_playing { @age > 0 } else { not timeline.is_age_finished(making.history, @tick) }
+pub live is_partway = if @is_playing {
+  @age > 0
+} else {
+  not timeline.is_age_finished(making.history, @tick)
+}
 
 // All that has happened so far, oldest first.
 pub live events = events_at(making.history, @tick)
