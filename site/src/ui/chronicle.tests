@@ -322,3 +322,27 @@ test "a story opens at its name, however far down the last one was read" {
   tab.click(css(".chronicle button", showing: "Peloch Band"))
   expect tab.bounding_box(css(".chronicle h2")).y >= 0.0
 }
+
+// What the story says after it has told how its scar began.
+fn sequel(tab: BrowserTab) -> List<Text> { tab.texts(css(".chronicle > p:not(:first-of-type)")) }
+
+fn expect_buried_by(tab: BrowserTab, entry: Str) {
+  expect sequel(tab) == ["A crater has since buried that spot."]
+  expect tab.texts(css(".chronicle h3")).first() == "Spot buried by"
+  expect tab.texts(css(".chronicle ol:nth-of-type(1) li")) == [entry]
+}
+
+test "a ridge whose spot was dug out names the crater, and doesn't say that the spot moved" {
+  set_time_limit(120s)
+  tab = open_story("Brael Ridge", 1)
+  for age in [24, 2] {
+    tab.type("Age", "{age}")
+    expect_buried_by(tab, "28 Calis Crater age 2")
+  }
+
+  tab.type("Age", "24")
+  expect tab.texts(css(".chronicle h3")) == ["Spot buried by", "Crossed since by"]
+  expect listed_under(tab, "Crossed since by") == [219, 234]
+  tab.click("28 Calis Crater age 2")
+  expect tab.texts(css(".chronicle h2")) == ["Calis Crater"]
+}
