@@ -123,6 +123,11 @@ spec fn is_buried(events: [Event], count: Int, first: Int, point: Vector) -> Boo
   any i in first..count { buries(events[i], carried(events[first..i], point)) }
 }
 
+// Whether one of the first `count` events buries the spot where a scar began.
+pub spec fn is_spot_buried(events: [Event], count: Int, index: Size) -> Bool {
+  is_buried(events, count, index + 1, events[index].origin())
+}
+
 // Whether an event's outline can be an edge of the scar's ground.
 spec fn shapes(events: [Event], shaper: Size, index: Size) -> Bool {
   shaper == index or events[shaper].feature is :crater(_) or has_cut(events, shaper, index)

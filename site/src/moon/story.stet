@@ -1,4 +1,5 @@
 // Puts an event into words.
+import ./fate { is_spot_buried }
 import ./history { Event }
 import ./recipe { Recipe }
 import ./sphere { Vector, distance, latitude_of, longitude_of, radius_km, wrap_longitude }
@@ -47,6 +48,10 @@ pub fn origin_now(events: [Event], index: Size) -> Vector {
 
 // This is none if the event's origin is still within a kilometer of where it was.
 pub fn journey_in_words(events: [Event], index: Size) -> Text? {
+  // A spot that's gone is said to be buried, so a distance is given only for one that still exists.
+  claim (result == "A crater has since buried that spot.")
+    == is_spot_buried(events, events.size, index)
+
   moved = distance(events[index].origin(), origin_now(events, index)) * radius_km
   if moved < 1.0 { none } else { "Younger cracks have since moved that spot {km(moved)}." }
 }

@@ -1,6 +1,8 @@
 import ./history { History }
 import ./samples { band, crater_at, north_by }
 import ./sphere { point_at }
+import ./strata { maker_of }
+import ./timeline { Tick, events_at }
 
 expect place_in_words(point_at(-12.4, 170.6)) == "12°S 171°E"
 expect place_in_words(point_at(-0.2, -33.0)) == "0°N 33°W"
@@ -24,5 +26,22 @@ test "a strain that's only just past the ice's strength never reads as equal to 
   expect not cracks.is_empty()
   for crack in cracks {
     expect birth_in_words(crack, recipe).contains("by 41 ppm, past")
+  }
+}
+
+// The story follows the spot forward in time, and this reads the ground backward, as a click does.
+test "a story tells how far a spot has moved only while it's the scar's own ground" (
+  recipe: Recipe,
+  tick: Tick,
+) {
+  set_time_limit(120s)
+  shown = events_at(History.grow(recipe), tick)
+  for index in 0..shown.size {
+    journey = journey_in_words(shown, index) else ""
+    if maker_of(shown, origin_now(shown, index)) == index {
+      expect journey.is_empty() or journey.starts_with("Younger cracks have since moved that spot")
+    } else {
+      expect journey == "A crater has since buried that spot."
+    }
   }
 }
