@@ -74,6 +74,22 @@ pub fn Fate.wiper_among(self, shown: [Event]) -> Size? {
   if rewind(try shown.get(until), place) is none { until } else { none }
 }
 
+// The first crater to cover the spot where a scar began, wherever cracks had carried it by then.
+// One spot is quick to follow, so this needs no Fate, and sees a growing crater at its size so far.
+pub fn burier_of(shown: [Event], index: Size) -> Size? {
+  claim (result is not none) == is_spot_buried(shown, shown.size, index)
+  claim if result is some(burier) {
+    index < burier < shown.size
+      and shown[burier].feature is :crater(_)
+      and is_spot_buried(shown, burier + 1, index)
+      and not is_spot_buried(shown, burier, index)
+  }
+
+  origin = shown[index].origin()
+  until = relic_from(shown, index + 1, origin).until
+  if until < shown.size { until } else { none }
+}
+
 spec fn has_cut(events: [Event], later: Size, index: Size) -> Bool {
   :crack(crack) = events[later].feature else return false
   any point in crack.line_by(cut_spacing) { youngest_over(events[..later], point) == index }
@@ -142,7 +158,7 @@ spec fn is_edge_buried(events: [Event], count: Int, shaper: Size, index: Size) -
 
 // Whether the first `count` events bury the scar's origin, and all of its edges.
 spec fn is_gone(events: [Event], count: Int, index: Size) -> Bool {
-  is_buried(events, count, index + 1, events[index].origin())
+  is_spot_buried(events, count, index)
     and every shaper in index..events.size {
       if shapes(events, shaper, index) { is_edge_buried(events, count, shaper, index) }
     }
@@ -170,7 +186,7 @@ fn last_relic_of(events: [Event], index: Size, crossers: [Size]) -> Relic {
   if last.until == events.size { return last }
   for shaper in index..events.size {
     invariant last.is_of(events, index) and last.until < events.size
-    invariant is_buried(events, last.until + 1, index + 1, events[index].origin())
+    invariant is_spot_buried(events, last.until + 1, index)
     invariant every done in index..shaper {
       if shapes(events, done, index) { is_edge_buried(events, last.until + 1, done, index) }
     }

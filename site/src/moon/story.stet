@@ -1,5 +1,5 @@
 // Puts an event into words.
-import ./fate { is_spot_buried }
+import ./fate { burier_of, is_spot_buried }
 import ./history { Event }
 import ./recipe { Recipe }
 import ./sphere { Vector, distance, latitude_of, longitude_of, radius_km, wrap_longitude }
@@ -41,17 +41,19 @@ pub fn birth_in_words(event: Event, recipe: Recipe) -> Text {
     + "The crack ran {km(crack.length_km())}, and its banks spread {km(crack.width_km())} apart."
 }
 
-// Where an event's origin is after all of the later events.
+// Where an event's origin is after all of the later events, or else the crater floor that's over
+// it.
 pub fn origin_now(events: [Event], index: Size) -> Vector {
   follow(events[index + 1..], events[index].origin())
 }
 
-// This is none if the event's origin is still within a kilometer of where it was.
+// This is none if the event's origin is still there, within a kilometer of where it was.
 pub fn journey_in_words(events: [Event], index: Size) -> Text? {
   // A spot that's gone is said to be buried, so a distance is given only for one that still exists.
   claim (result == "A crater has since buried that spot.")
     == is_spot_buried(events, events.size, index)
 
+  if burier_of(events, index) is not none { return "A crater has since buried that spot." }
   moved = distance(events[index].origin(), origin_now(events, index)) * radius_km
   if moved < 1.0 { none } else { "Younger cracks have since moved that spot {km(moved)}." }
 }

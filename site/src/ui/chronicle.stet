@@ -1,5 +1,6 @@
 // The events of the age that's shown, or the story of the one that's chosen.
 import icons { Icon }
+import ../moon/fate { burier_of }
 import ../moon/names { event_name }
 import ../moon/story
 import ../state/choosing
@@ -67,7 +68,11 @@ view Story(index: Size) {
     <p>{journey}</p>
   }
   <button on.click={watch(index)}><Icon name={icons.history}/>"Watch it happen"</button>
-  if wiper is some(crater) { <LaterEvents heading="Wiped out by" indexes={[crater]}/> }
+  if wiper is some(crater) {
+    <LaterEvents heading="Wiped out by" indexes={[crater]}/>
+  } else if burier_of(playback.events, index) is some(crater) {
+    <LaterEvents heading="Spot buried by" indexes={[crater]}/>
+  }
   if not crossers.is_empty() {
     <LaterEvents heading="Crossed since by" indexes={crossers}/>
   }
