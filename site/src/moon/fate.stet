@@ -158,10 +158,9 @@ spec fn is_edge_buried(events: [Event], count: Int, shaper: Size, index: Size) -
 
 // Whether the first `count` events bury the scar's origin, and all of its edges.
 spec fn is_gone(events: [Event], count: Int, index: Size) -> Bool {
-  is_spot_buried(events, count, index)
-    and every shaper in index..events.size {
-      if shapes(events, shaper, index) { is_edge_buried(events, count, shaper, index) }
-    }
+  is_spot_buried(events, count, index) and every shaper in index..events.size {
+    if shapes(events, shaper, index) { is_edge_buried(events, count, shaper, index) }
+  }
 }
 
 // A relic shows that its scar isn't gone yet.

@@ -4,6 +4,7 @@ import ./samples { band, crater_at, crowded_patch, equator_crack, north_by }
 import ./sphere { Chart, point_at, random_point }
 import ./strata { follow }
 import ./survey { has_remnant }
+import ./timeline { Tick, events_at }
 
 test "a band crosses an older crater on its line, but not a younger one, or one beside it" {
   expect crossers_of([crater_at(north_by(0.0)), band()], 0) == [1]
@@ -191,4 +192,48 @@ test "a scar that's bombarded until it's called wiped out has no remnant" (recip
     center = (fate.last_relic.place + random_point(edit rng) * radius).normalize_or_zero()
     events.push(crater_at(center, radius))
   }
+}
+
+test "a spot is buried by the first younger crater that covers it, and not by ejecta" {
+  (scar, cover) = (crater_at(north_by(0.0)), crater_at(north_by(0.09)))
+  expect burier_of([scar], 0) is none and burier_of([cover, scar], 1) is none
+  expect burier_of([scar, crater_at(north_by(0.101))], 0) is none
+  expect burier_of([scar, crater_at(north_by(0.101)), cover, scar], 0) == 2
+}
+
+test "a spot is buried where a band has carried it to, and not where it began" {
+  scar = crater_at(north_by(0.0001))
+  expect burier_of([scar, band(), crater_at(north_by(0.0), radius: 0.02)], 0) is none
+  expect burier_of([scar, band(), crater_at(north_by(0.03), radius: 0.02)], 0) == 2
+}
+
+test "a growing crater buries a spot from the moment that it reaches it" {
+  (scar, cover) = (crater_at(north_by(0.03)), crater_at(north_by(0.0)))
+  expect burier_of([scar, Event { ..cover, growth: 0.29 }], 0) is none
+  expect burier_of([scar, Event { ..cover, growth: 0.31 }], 0) == 1
+}
+
+// Whose ground is where a scar's spot would be, after these events.
+fn maker_at_spot(events: [Event], index: Size) -> Int? {
+  maker_of(events, follow(events[index + 1..], events[index].origin()))
+}
+
+test "the crater that's named is the one that took the spot from its scar" (
+  recipe: Recipe,
+  tick: Tick,
+) {
+  set_time_limit(120s)
+  shown = events_at(History.grow(recipe), tick)
+  for index in 0..shown.size {
+    burier = burier_of(shown, index)
+    expect maker_at_spot(shown[..(burier else shown.size)], index) == index
+    if burier is some(crater) { expect maker_at_spot(shown[..=crater], index) == crater }
+  }
+}
+
+test "21 scars of the opening moon have lost their spot, and still have ground left" {
+  set_time_limit(120s)
+  events = History.grow(Recipe {}).events
+  buried = List.filled_by(events.size, i => i).filter(index => burier_of(events, index) is not none)
+  expect buried.count(index => Fate(events, index).wiper_among(events) is none) == 21
 }

@@ -1,4 +1,4 @@
-import test_tabs { BrowserTab, css, open_tab, wait }
+import test_tabs { BrowserTab, becomes_true, css, open_tab, wait }
 import ../driving { color_on_stage }
 import ../moon/fate { fate_of }
 import ../moon/history { History }
@@ -208,9 +208,9 @@ test "a picked band is marked on the night side, and in the Strain view" {
   expect (at_night, is_marked(tab, 0.5, 0.5)) == (true, true)
 }
 
-// Opens a story on the opening moon, from the list of the age that the scar was made in.
-fn open_story(name: Str, age: Int) -> BrowserTab {
-  tab = open_tab("/?moon=6&strain=75&impacts=4&drift=16")
+// Opens a story on moon 6, from the list of the age that the scar was made in.
+fn open_story(name: Str, age: Int, forces: Str = "strain=75&impacts=4&drift=16") -> BrowserTab {
+  tab = open_tab("/?moon=6&{forces}")
   tab.set_frame_rate(4)
   tab.type("Age", "{age}")
   tab.click(css(".chronicle button", showing: name))
@@ -345,4 +345,71 @@ test "a ridge whose spot was dug out names the crater, and doesn't say that the 
   expect listed_under(tab, "Crossed since by") == [219, 234]
   tab.click("28 Calis Crater age 2")
   expect tab.texts(css(".chronicle h2")) == ["Calis Crater"]
+}
+
+test "a spot is buried partway through a crater's growth, and not as soon as the comet lands" {
+  set_time_limit(120s)
+  tab = open_story("Brael Ridge", 1)
+  tab.set_frame_rate(40)
+  tab.click("Play")
+
+  // Calis is the seventh crater, and reaches the spot at about two thirds of its size.
+  expect becomes_true(2s, () => tab.is_visible("21 cracks and 7 craters"))
+  expect sequel(tab).is_empty() and not tab.is_visible("Spot buried by")
+  expect becomes_true(1s, () => tab.is_visible("Spot buried by"))
+  expect tab.is_visible("21 cracks and 7 craters")
+  expect_buried_by(tab, "28 Calis Crater age 2")
+}
+
+fn expect_moved(tab: BrowserTab, km: Int) {
+  expect sequel(tab) == ["Younger cracks have since moved that spot {km} km."]
+  expect not tab.is_visible("Spot buried by")
+}
+
+test "a spot's journey is told until the age in which it's buried" {
+  set_time_limit(120s)
+  tab = open_story("Cadoch Band", 3)
+  tab.type("Age", "16")
+  expect_buried_by(tab, "198 Saros Crater age 16")
+  tab.type("Age", "15")
+  expect_moved(tab, 34)
+}
+
+test "a later crater on the same ground doesn't replace the one that buried a spot" {
+  set_time_limit(120s)
+  tab = open_story("Beluna Ridge", 4)
+  tab.type("Age", "24")
+  expect_buried_by(tab, "75 Ulis Crater age 6")
+}
+
+test "a spot that never moved is still said to be buried" {
+  set_time_limit(120s)
+  tab = open_story("Nerach Ridge", 19)
+  tab.type("Age", "22")
+  expect sequel(tab).is_empty()
+  tab.type("Age", "24")
+  expect_buried_by(tab, "274 Agys Crater age 23")
+}
+
+test "cracks can carry a spot clear of a crater, or under one" {
+  set_time_limit(120s)
+  valara = open_story("Valara Ridge", 8)
+  valara.type("Age", "24")
+  expect_moved(valara, 36)
+  valara.close()
+
+  yneth = open_story("Yneth Band", 8, forces: "strain=100&impacts=12&drift=40")
+  yneth.type("Age", "24")
+  expect_buried_by(yneth, "445 Pelic Crater age 21")
+}
+
+test "a scar that's wiped out no longer says what buried its spot" {
+  set_time_limit(120s)
+  tab = open_story("Neros Crater", 6, forces: "strain=44&impacts=12&drift=10")
+  tab.type("Age", "12")
+  expect_buried_by(tab, "113 Idara Crater age 10")
+  tab.type("Age", "13")
+  expect sequel(tab) == ["Nothing of it is left."] and not tab.is_visible("Spot buried by")
+  expect tab.texts(css(".chronicle h3")).first() == "Wiped out by"
+  expect tab.texts(css(".chronicle ol:nth-of-type(1) li")) == ["155 Lireda Crater age 13"]
 }
