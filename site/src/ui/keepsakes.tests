@@ -24,6 +24,15 @@ test "the portrait is saved once, as it was when the button was pressed" {
   expect size_of(tab.downloads()[0].body) == (2048, 2048)
 }
 
+test "moon 341 is shown and saved as Morvan" {
+  set_time_limit(120s)
+  tab = open_tab("/?moon=341")
+  expect tab.texts(css(".stage h2")) == ["Morvan"]
+  tab.click("Save the portrait")
+  expect becomes_true(30s, () => tab.downloads().size > 0)
+  expect tab.downloads()[0].name == "morvan-age-24-globe.png"
+}
+
 test "the map is saved at the age that's shown" {
   set_time_limit(120s)
   tab = open_tab("/")
