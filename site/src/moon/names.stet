@@ -16,10 +16,17 @@ const endings: List<Text> = """
   .list()
   .map(word => Text(word))
 
+// No start and ending spell these replacements, so a moon still never repeats a name.
+table respelled(joined: Str) -> Str {
+  "Moron" => "Morvan"
+  "Gwwen" => "Gwenna"
+  else    => joined
+}
+
 // The stride has no factor in common with the number of names, so it visits each of them once.
 fn word(seed: Seed, number: Int) -> Text {
   pick = (seed * 131 + number * 367) % (starts.size * endings.size)
-  starts[pick % starts.size] + endings[pick / starts.size]
+  respelled(starts[pick % starts.size] + endings[pick / starts.size])
 }
 
 pub fn moon_name(seed: Seed) -> Text { word(seed, 0) }
