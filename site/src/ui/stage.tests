@@ -168,3 +168,17 @@ test "in a window of any shape, the globe leaves a finger's room to scroll by" {
     for height in [256, 340, 420, 548, 800] { expect room_to_scroll(tab, width, height) >= 44.0 }
   }
 }
+
+// A rule bends round a rounded corner. Such a corner can't be pointed at, so this then fails.
+fn expect_straight_rule(tab: BrowserTab, target: Str, y: F64) {
+  for x in [0.5, tab.bounding_box(target).width - 1.0] {
+    expect tab.point_at(target, x, y) succeeds
+  }
+}
+
+test "the rule under the tabs is straight at both ends" {
+  set_time_limit(120s)
+  tab = open_tab("/?strain=0&impacts=0")
+  tabs = css("[role=tablist]")
+  expect_straight_rule(tab, tabs, y: tab.bounding_box(tabs).height - 1.0)
+}
