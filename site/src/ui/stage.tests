@@ -182,3 +182,17 @@ test "the rule under the tabs is straight at both ends" {
   tabs = css("[role=tablist]")
   expect_straight_rule(tab, tabs, y: tab.bounding_box(tabs).height - 1.0)
 }
+
+test "every rule across the page is straight, on a desk or a phone and in each picture" {
+  set_time_limit(120s)
+  tab = open_tab("/?strain=0&impacts=0")
+  tab.resize(each(390, 1280), 1400)
+  tabs = css("[role=tablist]")
+  for button in ["Zoom in", "Enlarge the flat map", "Enlarge the portrait", "Show all"] {
+    tab.click(button)
+    expect_straight_rule(tab, tabs, y: tab.bounding_box(tabs).height - 1.0)
+    for ruled in [".looks", ".keepsakes", ".time-bar"] {
+      expect_straight_rule(tab, css(ruled), y: 0.5)
+    }
+  }
+}
