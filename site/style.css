@@ -111,7 +111,7 @@ canvas { display: block; width: 100%; aspect-ratio: 2; contain: size }
   z-index: 1;
   inset: 0.7rem auto auto 0.7rem;
   padding-inline: 0.6rem;
-  border-radius: 6px;
+  border-radius: 6px 6px 0 0; /* The rule along the bottom would curl up a round corner. */
   background: #04060bcc;
 }
 
