@@ -3,12 +3,14 @@ import widgets/toasts
 import ./state/choosing
 import ./ui/chronicle { Chronicle }
 import ./ui/forces { Forces }
-import ./ui/keepsakes { Keepsakes }
+import ./ui/keepsakes { CanvasLettering, Keepsakes, Lettering }
 import ./ui/looks { Looks }
 import ./ui/stage { Inset, Stage }
 import ./ui/time_bar { TimeBar }
 
 const config = site.Config { wasm: ["site/src/moon/fate", "site/src/paint/render"] }
+
+with Lettering = CanvasLettering {}
 
 view Page() {
   <main class="observatory dark" on.keydown.escape={choosing.clear()}>

@@ -56,15 +56,28 @@ action save(plate: Plate) {
   Files.download(File([png], file_name, type: "image/png"))
 }
 
+// Words are written through a port, so that a test can read them.
+pub port Lettering {
+  write(pen: OffscreenCanvasRenderingContext2D, words: Str, x: Int, y: Int)
+}
+
+pub data CanvasLettering {}
+
+pub CanvasLettering is Lettering {
+  fn write(self, pen: OffscreenCanvasRenderingContext2D, words: Str, x: Int, y: Int) {
+    pen.fill_text(words, x, y)
+  }
+}
+
 fn add_caption(sheet: OffscreenCanvas, title: Str, detail: Str) {
   pen = sheet.get_context("2d") else return
   pen.shadow_color = "black"
   pen.shadow_blur = 14
   pen.fill_style = "#eef4fa"
   pen.font = "italic 96px Palatino, Georgia, serif"
-  pen.fill_text(title, 64, sheet.height - 112)
+  Lettering.write(pen, title, 64, sheet.height - 112)
   pen.font = "30px system-ui, sans-serif"
-  pen.fill_text(detail, 66, sheet.height - 56)
+  Lettering.write(pen, detail, 66, sheet.height - 56)
 }
 
 fn copy_link() {

@@ -181,3 +181,50 @@ test "the portrait's caption has a name and a line below, which says more partwa
   expect 200 < lettering_end(saved[0], 1920) == lettering_end(saved[1], 1920)
   expect 500 < lettering_end(saved[0], 1984) < lettering_end(saved[1], 1984) - 40
 }
+
+// This writes nothing, and the test reads its calls.
+type BlankLettering {}
+
+BlankLettering is Lettering {
+  fn write(self, _pen: OffscreenCanvasRenderingContext2D, _words: Str, _x: Int, _y: Int) {}
+}
+
+// The lines that were written on the one picture that's being saved, from the top down.
+fn caption_saved(tab: BrowserTab) -> List<Text> {
+  expect becomes_true(30s, () => tab.downloads().size == 1)
+  Lettering.write.calls.sorted_by(call => call.args.y).map(call => call.args.words)
+}
+
+test "a portrait's caption has the name, age and counts that are pictured"
+    with Lettering = BlankLettering {} {
+  set_time_limit(120s)
+  tab = open_tab("/")
+  tab.type("Age", "12")
+  tab.click("Save the portrait")
+  expect caption_saved(tab) == ["Sarus", "Age 12 of 24, with 112 cracks and 48 craters"]
+}
+
+test "a caption isn't changed by what's done while the portrait is painted"
+    with Lettering = BlankLettering {} {
+  set_time_limit(120s)
+  tab = open_tab("/?moon=341&strain=0&impacts=1")
+  tab.type("Age", "1")
+  tab.click("Save the portrait")
+  tab.type("Age", "20")
+  tab.click("Another moon")
+  expect Lettering.write.calls.is_empty()
+  expect caption_saved(tab) == ["Morvan", "Age 1 of 24, with 0 cracks and 1 crater"]
+}
+
+test "a caption partway through an age counts only the events so far"
+    with Lettering = BlankLettering {} {
+  set_time_limit(120s)
+  tab = open_tab("/?moon=606&strain=0")
+  tab.set_frame_rate(2)
+  tab.type("Age", "9")
+  tab.click(css(".chronicle li:nth-of-type(2) button"))
+  tab.click("Watch it happen")
+  wait(6s)
+  tab.click("Save the portrait")
+  expect caption_saved(tab) == ["Manemar", "During age 9 of 24, with 0 cracks and 34 craters"]
+}
