@@ -41,8 +41,7 @@ pub fn birth_in_words(event: Event, recipe: Recipe) -> Text {
     + "The crack ran {km(crack.length_km())}, and its banks spread {km(crack.width_km())} apart."
 }
 
-// Where an event's origin is after all of the later events, or else the crater floor that's over
-// it.
+// Where an event's origin is after all of the later events, even if it's under a crater's floor.
 pub fn origin_now(events: [Event], index: Size) -> Vector {
   follow(events[index + 1..], events[index].origin())
 }
