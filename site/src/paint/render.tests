@@ -1,3 +1,4 @@
+import crc { crc32 }
 import random
 import ../moon/recipe { Recipe }
 import ../moon/samples { band, crater_at, equator_crack, north_by }
@@ -193,4 +194,36 @@ test "a picture is the same however it's cut into strips" {
   shot = Shot { recipe: Recipe {}, framing: :globe(Camera {}, 0) }
   strips = paint_rows(shot, 90, 70, 0, 31) + paint_rows(shot, 90, 70, 31, 70)
   expect strips == paint_rows(shot, 90, 70, 0, 70)
+}
+
+fn figures_of(event: Event) -> Text {
+  match event.feature {
+    :crack(crack) => "{event.age} {crack.line()} {crack.half_width} {crack.slip}"
+    :crater(crater) => "{event.age} {crater}"
+  }
+}
+
+// Covers every event, and a small map in each lens.
+fn checksum_of(recipe: Recipe) -> u32 {
+  var checksum = crc32(0, History.grow(recipe).events.map(figures_of).join(" "))
+  for shown in Lens.all {
+    for age in [0, 13, 24] {
+      shot = Shot { recipe, tick: end_of(age), lens: shown, framing: :map(0.0) }
+      checksum = crc32(checksum, paint_rows(shot, 48, 24, 0, 24))
+    }
+  }
+
+  checksum
+}
+
+// These were taken before there were eras. Changing one changes moons that people have links to.
+test "an old link grows exactly the moon that it did" {
+  set_time_limit(120s)
+  recipes = [
+    Recipe {},
+    Recipe { seed: 41, strain: 72, impacts: 2, drift: 0 },
+    Recipe { seed: 999_999, strain: 100, impacts: 12, drift: 40 },
+  ]
+
+  expect recipes.map(checksum_of) == [1_488_008_300, 3_860_909_150, 2_284_096_949]
 }
