@@ -2,7 +2,7 @@ import site
 import widgets/toasts
 import ./state/choosing
 import ./ui/chronicle { Chronicle }
-import ./ui/forces { Forces }
+import ./ui/forces { ForceControls }
 import ./ui/keepsakes { CanvasLettering, Keepsakes, Lettering }
 import ./ui/looks { Looks }
 import ./ui/stage { Inset, Stage }
@@ -18,7 +18,7 @@ view Page() {
       <h1>"The Cracked Ice Moon"</h1>
       <p>"Set three forces, and grow a globe whose scars tell its history."</p>
     </header>
-    <div class="controls"><Forces/><Looks/><Keepsakes/></div>
+    <div class="controls"><ForceControls/><Looks/><Keepsakes/></div>
     <Stage/>
     <TimeBar/>
     <aside id="notebook" class="notebook"><Inset/><Chronicle/></aside>

@@ -42,8 +42,11 @@ test "ice beyond the tips, or far to one side, stays put" {
 
 test "old ice is moved, and none is lost or ends up in the band" (recipe: Recipe, age: Age) {
   var rng = random.new(recipe.seed)
-  strong = Tide.during(Recipe { ..recipe, strain: 100 }, age)
-  crack = Crack.open(strong, random_point(edit rng), recipe.drift, edit rng) else return
+  var strained = recipe
+  for edit forces in strained.ages { forces.strain = 100 }
+  strong = Tide.during(strained, age)
+  crack =
+    Crack.open(strong, random_point(edit rng), recipe.forces_in(age).drift, edit rng) else return
   for near in crack.line() {
     place = (near + random_point(edit rng) * 0.2).normalize_or_zero()
     opening = rng.float()

@@ -72,13 +72,13 @@ fn open_cracks(recipe: Recipe, age: Age) -> List<Crack> {
   claim every crack in result { obeys_tide(:crack(crack), recipe, age) }
   claim result.size <= flaws_per_age
 
-  tide = Tide.during(recipe, age)
+  (tide, drift) = (Tide.during(recipe, age), recipe.forces_in(age).drift)
   var cracks = List<Crack>()
   for flaw in 0..flaws_per_age {
     var rng = random.stream(recipe.seed, 1000 * (flaw + 1) + age)
     place = random_point(edit rng)
     if cracks.any(crack => relieves(crack, place)) { continue }
-    if Crack.open(tide, place, recipe.drift, edit rng) is some(crack) { cracks.push(crack) }
+    if Crack.open(tide, place, drift, edit rng) is some(crack) { cracks.push(crack) }
   }
 
   cracks
@@ -91,11 +91,11 @@ fn relieves(crack: Crack, place: Vector) -> Bool {
 fn mix_in_craters(cracks: [Crack], recipe: Recipe, age: Age) -> List<Feature> {
   proved require every crack in cracks { obeys_tide(:crack(crack), recipe, age) }
   claim every feature in result { obeys_tide(feature, recipe, age) }
-  claim result.size == cracks.size + recipe.impacts
+  claim result.size == cracks.size + recipe.forces_in(age).impacts
 
   var features = cracks.map(crack => Feature.crack(crack))
   var rng = random.stream(recipe.seed, 100 + age)
-  for _ in 0..recipe.impacts {
+  for _ in 0..recipe.forces_in(age).impacts {
     turn = (rng.float() * F64(features.size + 1)).to_int_clamped(0, features.size)
     features.insert(turn, :crater(Crater.strike(edit rng)))
   }
@@ -112,7 +112,8 @@ pub fn History.count_through(self, age: Int) -> Size {
 }
 
 pub proof fn weak_tide_cracks_nothing(history: History, index: Size) {
-  require index < history.events.size, history.recipe.strain <= 40
+  require index < history.events.size
+  require history.recipe.forces_in(history.events[index].age).strain <= 40
 
   claim history.events[index].feature is :crater(_)
 

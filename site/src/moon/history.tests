@@ -1,4 +1,5 @@
-import ./recipe { Drift, Preset, Seed }
+import ./recipe { Drift, Forces, Preset, Seed }
+import ./samples { changed_from, steady }
 
 fn cracks_of(recipe: Recipe) -> List<Event> {
   History.grow(recipe).events.filter(event => event.feature is :crack(_))
@@ -16,21 +17,21 @@ test "a recipe always grows the same history, and another seed grows another" {
 test "each age has as many impacts as were asked for" (recipe: Recipe) {
   craters = craters_of(recipe)
   for age in 1..=last_age {
-    expect craters.count(event => event.age == age) == recipe.impacts
+    expect craters.count(event => event.age == age) == recipe.ages[age - 1].impacts
   }
 
-  expect craters.size == 24 * recipe.impacts
+  expect craters.size == recipe.ages.sum(forces => forces.impacts)
 }
 
 test "a tide no stronger than the ice cracks nothing, and a stronger one cracks more" {
-  expect cracks_of(Recipe { strain: 40, drift: 40 }).is_empty()
-  expect 0 < cracks_of(Recipe { strain: 45 }).size < cracks_of(Recipe { strain: 80 }).size
+  expect cracks_of(steady(strain: 40, drift: 40)).is_empty()
+  expect 0 < cracks_of(steady(strain: 45)).size < cracks_of(steady(strain: 80)).size
 }
 
 test "the rate of impacts leaves the cracks alone, and the tide leaves the craters alone" {
-  expect cracks_of(Recipe { impacts: 0 }) == cracks_of(Recipe { impacts: 12 })
-  calm = craters_of(Recipe { strain: 0 })
-  expect craters_of(Recipe { strain: 90 }).all(crater => calm.has(crater))
+  expect cracks_of(steady(impacts: 0)) == cracks_of(steady(impacts: 12))
+  calm = craters_of(steady(strain: 0))
+  expect craters_of(steady(strain: 90)).all(crater => calm.has(crater))
 }
 
 fn crack_of(event: Event) -> Crack {
@@ -50,7 +51,7 @@ fn slide_km(event: Event) -> F64 {
 }
 
 fn mean_slide_km(seed: Seed, drift: Drift) -> F64 {
-  cracks = cracks_of(Recipe { seed, drift })
+  cracks = cracks_of(steady(seed, drift: drift))
   var total = 0.0
   for crack in cracks { total += slide_km(crack).abs() }
   total / F64(cracks.size)
@@ -69,6 +70,12 @@ test "banks slide to the right in the north, and to the left in the south" (reci
   }
 }
 
+test "a crack's banks slide by its own age's drift" {
+  cracks = cracks_of(changed_from(Recipe {}, 13, Forces { drift: 0 }))
+  expect cracks.size == 194
+  for crack in cracks { expect (crack_of(crack).slip == 0.0) == (crack.age >= 13) }
+}
+
 // How many degrees a crack's line is from square to its age's stretch, on average.
 fn mean_skew(event: Event, recipe: Recipe) -> F64 {
   (line, tide) = (crack_of(event).line(), Tide.during(recipe, event.age))
@@ -82,7 +89,7 @@ fn mean_skew(event: Event, recipe: Recipe) -> F64 {
 }
 
 test "a crack runs across the stretch from tip to tip, give or take its arcs" {
-  recipe = Preset.all[each(0..4)].recipe(each(0..10))
+  recipe = Recipe { seed: each(0..10), ages: [Preset.all[each(0..4)].forces(); 24] }
   skews = cracks_of(recipe).map(crack => mean_skew(crack, recipe)).sorted()
   expect skews[skews.size / 2] < 6.0 and skews[skews.size - 1] < 25.0
 }
@@ -104,7 +111,7 @@ fn is_beside(place: Vector, crack: Event) -> Bool {
 }
 
 test "a crack relieves the ice beside it for the rest of its age, and no longer" {
-  cracks = cracks_of(Recipe { seed: each(0..10), strain: 100 })
+  cracks = cracks_of(steady(seed: each(0..10), strain: 100))
   var waits = List<Int>()
   for i, later in cracks {
     for earlier in cracks[..i] {

@@ -20,7 +20,16 @@ pub type Impacts = Int where 0 <= it <= most_impacts
 // How far the shell turns in each age, in degrees.
 pub type Drift = Int where 0 <= it <= 40
 
-pub data Recipe { seed: Seed = 6, strain: Strain = 75, impacts: Impacts = 4, drift: Drift = 16 }
+pub data Forces { strain: Strain = 75, impacts: Impacts = 4, drift: Drift = 16 }
+
+// `ages` has the forces of ages 1 to 24.
+pub data Recipe { seed: Seed = 6, ages: [Forces; last_age] = [Forces {}; last_age] }
+
+// Age 0 has the forces that are coming in age 1.
+pub fn Recipe.forces_in(self, age: Age) -> Forces { @ages[max(age, 1) - 1] }
+
+// How many degrees the shell has turned by an age.
+pub fn Recipe.turn_in(self, age: Age) -> Int { @ages[..age].sum(forces => forces.drift) }
 
 pub table Preset | label: Str  | strain: Strain | impacts: Impacts | drift: Drift {
   restless       | "Restless"  | 75             | 4                | 16
@@ -29,6 +38,6 @@ pub table Preset | label: Str  | strain: Strain | impacts: Impacts | drift: Drif
   locked         | "Locked"    | 72             | 2                | 0
 }
 
-pub fn Preset.recipe(self, seed: Seed) -> Recipe {
-  Recipe { seed, strain: @strain, impacts: @impacts, drift: @drift }
+pub fn Preset.forces(self) -> Forces {
+  Forces { strain: @strain, impacts: @impacts, drift: @drift }
 }

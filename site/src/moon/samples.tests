@@ -4,8 +4,18 @@ import ./course { Course }
 import ./crack { Crack }
 import ./crater { Crater }
 import ./history { Event, History }
-import ./recipe { Recipe }
+import ./recipe { Drift, Forces, Impacts, Recipe, Seed, Strain, last_age }
 import ./sphere { Chart, Vector, distance, point_at }
+
+// A moon with the same forces in every age.
+pub fn steady(
+  seed: Seed = 6,
+  strain: Strain = 75,
+  impacts: Impacts = 4,
+  drift: Drift = 16,
+) -> Recipe {
+  Recipe { seed, ages: [Forces { strain, impacts, drift }; last_age] }
+}
 
 // A crack along the equator, which reaches half a radius to each side of longitude 0.
 pub fn equator_crack(half_width: F64, slip: F64 = 0.0) -> Crack {
@@ -31,4 +41,11 @@ pub fn crowded_patch(recipe: Recipe) -> List<Event> {
   center = events[rng.below(events.size)].origin()
   radius = events.map(event => distance(event.origin(), center)).sorted()[16]
   events.filter(event => distance(event.origin(), center) < radius)
+}
+
+// The same moon, with other forces from an age on.
+pub fn changed_from(recipe: Recipe, age: Int, forces: Forces) -> Recipe {
+  var changed = recipe
+  changed.ages[age - 1..].fill(forces)
+  changed
 }

@@ -1,5 +1,5 @@
 import ./history { History }
-import ./samples { band, crater_at, north_by }
+import ./samples { band, crater_at, north_by, steady }
 import ./sphere { point_at }
 import ./strata { maker_of }
 import ./timeline { Tick, events_at }
@@ -21,7 +21,7 @@ test "a crater on a band's bank is moved by half of the band's width, if it's th
 }
 
 test "a strain that's only just past the ice's strength never reads as equal to it" {
-  recipe = Recipe { seed: 1, strain: 41, impacts: 0 }
+  recipe = steady(seed: 1, strain: 41, impacts: 0)
   cracks = History.grow(recipe).events
   expect not cracks.is_empty()
   for crack in cracks {

@@ -2,7 +2,7 @@
 // and moves. Everything is measured from the shell, so when that drifts east, the bulge goes west.
 import math { tau }
 import random
-import ./recipe { Age, Recipe }
+import ./recipe { Age, Drift, Forces, Recipe }
 import ./sphere { Chart, Vector, point_at }
 
 // Ice breaks if it's stretched by more than this many parts per million.
@@ -20,17 +20,18 @@ pub data Tide { bulges: List<Bulge>, peak: F64 = F64.max_value() }
 // The greatest stretch at a place, in parts per million, and its direction along the ground.
 pub data Stretch { amount: F64, direction: Vector }
 
-// Where on the shell the planet is overhead.
-pub fn under_planet(recipe: Recipe, age: Int) -> Vector {
-  turned = F64(recipe.drift) * F64(age)
+// Where on the shell the planet is overhead, once the shell has turned this many degrees.
+pub fn under_planet(turn: Int) -> Vector {
+  turned = F64(turn)
   point_at(polar_wander * (turned * 0.7).to_radians().sin(), -turned)
 }
 
-// The orbit grows more and less oval, so some ages have the recipe's whole strain, and others less.
+// The orbit grows more and less oval, so some ages have the whole of their strain, and others less.
 pub fn Tide.during(recipe: Recipe, age: Age) -> Tide {
+  Forces { strain, drift, .. } = recipe.forces_in(age)
   var rng = random.stream(recipe.seed, age)
-  pattern = Tide { bulges: bulges_at(recipe, age, orbit: tau * rng.float()) }
-  peak = min(F64(recipe.strain) * (0.78 + 0.3 * rng.float()), F64(recipe.strain))
+  pattern = Tide { bulges: bulges_at(recipe.turn_in(age), drift, orbit: tau * rng.float()) }
+  peak = min(F64(strain) * (0.78 + 0.3 * rng.float()), F64(strain))
   scale = peak / pattern.find_peak()
   Tide {
     bulges: pattern.bulges.map(bulge => Bulge { ..bulge, height: bulge.height * scale }),
@@ -40,13 +41,13 @@ pub fn Tide.during(recipe: Recipe, age: Age) -> Tide {
 
 // Each age catches the moon at one point of its orbit, which sets how much of the tide is swelling
 // and how much is rocking. To that is added the strain of moving the bulge since the age before.
-fn bulges_at(recipe: Recipe, age: Age, orbit: F64) -> List<Bulge> {
+fn bulges_at(turn: Int, drift: Drift, orbit: F64) -> List<Bulge> {
   (swelling, rocking) = (0.45 + orbit.cos(), 0.75 * orbit.sin())
-  axis = under_planet(recipe, age)
+  axis = under_planet(turn)
   east = Chart.upright(axis).x_axis
   [
     Bulge { axis, height: swelling + 1.0 },
-    Bulge { axis: under_planet(recipe, age - 1), height: -1.0 },
+    Bulge { axis: under_planet(turn - drift), height: -1.0 },
     Bulge { axis: (axis + east).normalize_or_zero(), height: rocking },
     Bulge { axis: (axis - east).normalize_or_zero(), height: -rocking },
   ]
@@ -85,5 +86,5 @@ pub fn Tide.stretch_at(self, point: Vector) -> Stretch {
 }
 
 pub proof fn strain_stays_within_recipe(recipe: Recipe, age: Age, point: Vector) {
-  claim not (Tide.during(recipe, age).stretch_at(point).amount > F64(recipe.strain))
+  claim not (Tide.during(recipe, age).stretch_at(point).amount > F64(recipe.forces_in(age).strain))
 }

@@ -1,3 +1,4 @@
+import ./samples { changed_from, steady }
 import ./sphere { longitude_of, random_point }
 
 test "one bulge stretches the ice by (5 + 3 cos 2θ) / 8 of its height, toward its axis" {
@@ -20,14 +21,31 @@ test "the stretch lies along the ground" (recipe: Recipe, age: Age) {
 }
 
 test "the planet moves west by the drift in each age" {
-  expect longitude_of(under_planet(Recipe { drift: 15 }, 4)).is_near(-60.0, 1e-9)
-  expect under_planet(Recipe { drift: 0 }, 9) == point_at(0.0, 0.0)
+  expect longitude_of(under_planet(steady(drift: 15).turn_in(4))).is_near(-60.0, 1e-9)
+  expect under_planet(steady(drift: 0).turn_in(9)) == point_at(0.0, 0.0)
 }
 
 test "the bulge rises under the planet, and sinks where that was an age before" {
-  bulges = Tide.during(Recipe { drift: 15 }, 4).bulges
+  bulges = Tide.during(steady(drift: 15), 4).bulges
   expect longitude_of(bulges[0].axis).is_near(-60.0, 1e-9) and bulges[0].height > 0.0
   expect longitude_of(bulges[1].axis).is_near(-45.0, 1e-9) and bulges[1].height < 0.0
+}
+
+test "drift adds up, so the shell never jumps, and the tilt follows its turn" (recipe: Recipe) {
+  var turn = 0.0, axis = point_at(0.0, 0.0)
+  for age in 1..=24 {
+    bulges = Tide.during(recipe, age).bulges
+    expect (bulges[1].axis - axis).length() < 1e-9
+    turn += F64(recipe.ages[age - 1].drift)
+    axis = point_at(24.0 * (0.7 * turn).to_radians().sin(), -turn)
+    expect (bulges[0].axis - axis).length() < 1e-9
+  }
+}
+
+test "a drift of 0 holds the shell where it had got to" {
+  (recipe, age) = (changed_from(Recipe {}, 13, Forces { drift: 0 }), each(12..=24))
+  expect recipe.turn_in(age) == 192
+  expect longitude_of(Tide.during(recipe, age).bulges[0].axis).is_near(360.0 - 192.0, 1e-9)
 }
 
 // Vening Meinesz's formulas as they're printed, for the strain in any one direction.
@@ -57,8 +75,8 @@ test "the stretch is the bulges' sum, in the direction where that's greatest" (r
 
 test "each age peaks at 78 to 100% of the slider" (recipe: Recipe, age: Age) {
   set_time_limit(120s)
-  tide = Tide.during(recipe, age)
-  expect 0.78 * F64(recipe.strain) <= tide.peak <= F64(recipe.strain)
+  (tide, strain) = (Tide.during(recipe, age), F64(recipe.forces_in(age).strain))
+  expect 0.78 * strain <= tide.peak <= strain
 
   // The bulges come to that by themselves, so capping them flattens next to nothing.
   uncapped = Tide { bulges: tide.bulges }

@@ -1,4 +1,4 @@
-import ../moon/recipe { Preset }
+import ../moon/recipe { Preset, Recipe }
 import ../moon/tide { Bulge }
 
 test "where the ice is stretched from north to south, the marks point that way" {
@@ -9,7 +9,7 @@ test "where the ice is stretched from north to south, the marks point that way" 
 }
 
 test "a mark is a straight bar, along the stretch at its middle" {
-  tide = Tide.during(Preset.restless.recipe(6), each(1, 24))
+  tide = Tide.during(Recipe { ages: [Preset.restless.forces(); 24] }, each(1, 24))
   middle = nearest_mark(point_at(each(-60.0, 0.0, 30.0), each(-100.0, 20.0, 70.0)))
   stretch = tide.stretch_at(middle)
   if stretch.amount <= 0.0 { return }
@@ -23,7 +23,7 @@ test "a mark is a straight bar, along the stretch at its middle" {
 }
 
 test "a locked moon's mark at 0°N 180° isn't bent in the middle, in any age" {
-  tide = Tide.during(Preset.locked.recipe(6), each(1..=24))
+  tide = Tide.during(Recipe { ages: [Preset.locked.forces(); 24] }, each(1..=24))
   for degrees in 5..180 by 10 {
     (north, east) = (F64(degrees).to_radians().cos(), F64(degrees).to_radians().sin())
     eastern_half = mark_at(tide, point_at(north, east - 180.0), 0.001)

@@ -1,7 +1,7 @@
 import crc { crc32 }
 import random
-import ../moon/recipe { Recipe }
-import ../moon/samples { band, crater_at, equator_crack, north_by }
+import ../moon/recipe { Forces, Recipe }
+import ../moon/samples { band, crater_at, equator_crack, north_by, changed_from, steady }
 import ../moon/sphere { Chart, latitude_of, longitude_of }
 import ../moon/story { origin_now }
 import ../moon/strata { maker_of }
@@ -51,7 +51,7 @@ test "no color jumps at a meridian" {
 
 // With no drift, the ice at 0°N 180° is stretched equally in every direction.
 test "the strain mark that's on a locked moon's edges has no seam" {
-  recipe = Recipe { seed: 41, strain: each(1, 72), impacts: 0, drift: 0 }
+  recipe = steady(seed: 41, strain: each(1, 72), impacts: 0, drift: 0)
   shot = Shot { recipe, tick: 0, lens: :strain, framing: :map(0.0) }
   for row in 124..132 {
     expect look_alike(row_by_degrees(shot, -1e-9, row), row_by_degrees(shot, 1e-9, row))
@@ -221,9 +221,34 @@ test "an old link grows exactly the moon that it did" {
   set_time_limit(120s)
   recipes = [
     Recipe {},
-    Recipe { seed: 41, strain: 72, impacts: 2, drift: 0 },
-    Recipe { seed: 999_999, strain: 100, impacts: 12, drift: 40 },
+    steady(seed: 41, strain: 72, impacts: 2, drift: 0),
+    steady(seed: 999_999, strain: 100, impacts: 12, drift: 40),
   ]
 
   expect recipes.map(checksum_of) == [1_488_008_300, 3_860_909_150, 2_284_096_949]
+}
+
+test "changing the forces from some age on leaves the events and pictures before it alone" (
+  recipe: Recipe,
+  other: Recipe,
+  tick: Tick,
+  shown: Lens,
+) {
+  set_time_limit(120s)
+  age = max(age_at(tick), 1)
+  var changed = recipe
+  for later in age..24 { changed.ages[later] = other.ages[later] }
+  expect events_at(History.grow(changed), tick) == events_at(History.grow(recipe), tick)
+  for framing in [Framing.map(0.0), :globe(Camera {}, 0)] {
+    shot = Shot { recipe, tick, lens: shown, framing }
+    expect paint_rows(Shot { ..shot, recipe: changed }, 24, 12, 0, 12)
+      == paint_rows(shot, 24, 12, 0, 12)
+  }
+}
+
+test "the strain lens shows no ice that can break once the tide has weakened" {
+  recipe = changed_from(Recipe {}, 13, Forces { strain: 40, impacts: 0 })
+  (tick, can_break) = each((end_of(12), true), (end_of(12) + 1, false), (end_of(13), false))
+  pixels = paint_rows(Shot { recipe, tick, lens: :strain, framing: :map(0.0) }, 120, 60, 0, 60)
+  expect pixels.chunks(4).any(pixel => pixel[0] > pixel[2]) == can_break
 }

@@ -3,6 +3,7 @@ import ../driving { color_on_stage }
 import ../moon/fate { fate_of }
 import ../moon/history { History }
 import ../moon/recipe { Recipe }
+import ../moon/samples { steady }
 import ../moon/survey { has_remnant }
 import ../moon/tide { Tide }
 
@@ -67,7 +68,7 @@ test "a story closes before its event, and on another moon" {
 
 test "an old crack lists the younger ones that cross it, and the counts match the history" {
   set_time_limit(120s)
-  events = History.grow(Recipe { impacts: 0 }).events
+  events = History.grow(steady(impacts: 0)).events
   tab = open_tab("/?impacts=0")
   tab.type("Age", "1")
   in_first_age = events.count(event => event.age == 1)
@@ -76,7 +77,7 @@ test "an old crack lists the younger ones that cross it, and the counts match th
   tab.click(css(".chronicle li:nth-of-type(2) button"))
   tab.type("Age", "24")
   expect tab.is_visible("{events.size} cracks and 0 craters") and tab.is_visible("Crossed since by")
-  crossers = fate_of(Recipe { impacts: 0 }, 1).crossers
+  crossers = fate_of(steady(impacts: 0), 1).crossers
   expect tab.texts(css(".chronicle .turn")) == crossers.map(index => "{index + 1}")
 }
 
@@ -285,7 +286,7 @@ test "the crater that wiped a scar out opens its own story" {
 
 test "a battered moon's oldest stories agree with a survey of what's left" {
   set_time_limit(120s)
-  events = History.grow(Recipe { seed: 4, strain: 50, impacts: 12 }).events
+  events = History.grow(steady(seed: 4, strain: 50, impacts: 12)).events
   tab = open_tab("/?moon=4&strain=50&impacts=12")
   tab.set_frame_rate(4)
   var wiped_count = 0

@@ -1,43 +1,43 @@
 // The sliders and presets that make up a recipe.
 import icons { Icon }
-import ../moon/recipe { Preset, Recipe, most_impacts }
+import ../moon/recipe { Forces, Preset, most_impacts }
 import ../moon/tide { ice_strength }
 import ../state/making
 
-pub view Forces() {
-  recipe = making.recipe
+pub view ForceControls() {
+  forces = making.forces
 
   <section class="stack" aria-label="Forces">
     <Slider
       label="Tidal strain"
       most={100}
-      amount={recipe.strain}
-      reading="{recipe.strain} ppm"
-      hint={strain_hint(recipe)}
-      on.slide={making.set_recipe(Recipe { ..making.recipe, strain: value }, slider: "strain")}
+      amount={forces.strain}
+      reading="{forces.strain} ppm"
+      hint={strain_hint(forces)}
+      on.slide={making.set_forces(Forces { ..making.forces, strain: value }, slider: "strain")}
     />
     <Slider
       label="Impacts"
       most={most_impacts}
-      amount={recipe.impacts}
-      reading="{recipe.impacts} per age"
+      amount={forces.impacts}
+      reading="{forces.impacts} per age"
       hint="Each crater waits for a crack to split it."
-      on.slide={making.set_recipe(Recipe { ..making.recipe, impacts: value }, slider: "impacts")}
+      on.slide={making.set_forces(Forces { ..making.forces, impacts: value }, slider: "impacts")}
     />
     <Slider
       label="Shell drift"
       most={40}
-      amount={recipe.drift}
-      reading="{recipe.drift}° per age"
+      amount={forces.drift}
+      reading="{forces.drift}° per age"
       hint="Turns new ice to the tide, and shears it."
-      on.slide={making.set_recipe(Recipe { ..making.recipe, drift: value }, slider: "drift")}
+      on.slide={making.set_forces(Forces { ..making.forces, drift: value }, slider: "drift")}
     />
     <div class="presets" role="group" aria-label="Presets">
       for preset in Preset.all {
         <button
           class="small"
-          aria-pressed={recipe == preset.recipe(recipe.seed)}
-          on.click={making.set_recipe(preset.recipe(recipe.seed))}
+          aria-pressed={forces == preset.forces()}
+          on.click={making.set_forces(preset.forces())}
         >
           {preset.label}
         </button>
@@ -47,8 +47,8 @@ pub view Forces() {
   </section>
 }
 
-fn strain_hint(recipe: Recipe) -> Text {
-  if F64(recipe.strain) > ice_strength {
+fn strain_hint(forces: Forces) -> Text {
+  if F64(forces.strain) > ice_strength {
     "Ice breaks above {ice_strength} parts per million."
   } else {
     "Too weak: the ice holds up to {ice_strength} ppm."

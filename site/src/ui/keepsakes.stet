@@ -81,7 +81,7 @@ fn add_caption(sheet: OffscreenCanvas, title: Str, detail: Str) {
 }
 
 fn copy_link() {
-  link = "{window.location.origin}{window.location.pathname}{making.address_of(making.recipe)}"
+  link = "{window.location.origin}{window.location.pathname}{making.address}"
   if await Clipboard.write(link) {
     toasts.show("The link is copied.", kind: :success)
   } else {

@@ -1,7 +1,7 @@
 import test_tabs { BrowserTab, becomes_true, css, open_tab, wait }
 import ../bitmap { Bitmap }
 import ../driving { settle }
-import ../moon/recipe { Recipe }
+import ../moon/samples { steady }
 import ../moon/timeline { end_of }
 import ../paint/projection { Camera }
 import ../paint/render { paint_rows }
@@ -92,7 +92,7 @@ fn expect_saved(tab: BrowserTab, shot: Shot, bottom: Size = 2048) {
   }
 }
 
-const small_moon = Recipe { seed: 12, strain: 60, impacts: 2, drift: 30 }
+const small_moon = steady(seed: 12, strain: 60, impacts: 2, drift: 30)
 
 fn open_small_moon(age: Int) -> BrowserTab {
   tab = open_tab("/?moon=12&strain=60&impacts=2&drift=30")
