@@ -28,7 +28,8 @@
 
 .masthead { grid-area: masthead; padding: 1.25rem 1.25rem 0 }
 .masthead h1 { font: 500 1.4rem/1.2 var(--serif); letter-spacing: -0.01em }
-.masthead p { margin-top: 0.4rem; color: var(--muted-foreground) }
+.masthead p { margin-top: 0.4rem }
+.masthead p:not(.alert) { color: var(--muted-foreground) }
 
 .controls, .notebook {
   display: flex;

@@ -1,6 +1,7 @@
 import site
 import widgets/toasts
 import ./state/choosing
+import ./state/making
 import ./ui/chronicle { Chronicle }
 import ./ui/forces { ForceControls }
 import ./ui/keepsakes { CanvasLettering, Keepsakes, Lettering }
@@ -16,7 +17,11 @@ view Page() {
   <main class="observatory dark" on.keydown.escape={choosing.clear()}>
     <header class="masthead">
       <h1>"The Cracked Ice Moon"</h1>
-      <p>"Set three forces, and grow a globe whose scars tell its history."</p>
+      if making.is_link_whole {
+        <p>"Set three forces, and grow a globe whose scars tell its history."</p>
+      } else {
+        <p class="alert warning" role="alert">"Part of this link couldn't be read."</p>
+      }
     </header>
     <div class="controls"><ForceControls/><Looks/><Keepsakes/></div>
     <Stage/>

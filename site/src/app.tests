@@ -29,6 +29,20 @@ test "a mangled link keeps the parts that make sense" {
   expect tab.texts(css("[aria-label=Forces] .reading")) == ["75 ppm", "4 per age", "40° per age"]
 }
 
+test "a link's bad eras are left out, and the page says so until the link is replaced" {
+  set_time_limit(120s)
+  first = "/?moon=6&strain=75&impacts=4&drift=16"
+  tab = open_tab("{first}&eras=9-100-1-32_5-50-2-2_12-101-0-0_15-60_20-30-0-0")
+  expect tab.is_visible("Part of this link couldn't be read.")
+  expect tab.is_visible("181 cracks and 43 craters")
+  tab.click("Copy a link to this moon")
+  expect (tab.copied() else "").ends_with("{first}&eras=9-100-1-32_20-30-0-0")
+  tab.click("Another moon")
+  wait(1s)
+  expect tab.address().ends_with("&strain=75&impacts=4&drift=16&eras=9-100-1-32_20-30-0-0")
+  expect not tab.is_visible("Part of this link couldn't be read.")
+}
+
 test "a preset sets the forces, and another moon keeps them" {
   set_time_limit(120s)
   tab = open_tab("/")

@@ -47,6 +47,17 @@ pub fn Eras.recipe(self, seed: Seed) -> Recipe {
 
 pub fn Eras.is_full(self) -> Bool { @all.size == most_eras }
 
+pub fn Eras.can_add(self, era: Era) -> Bool {
+  not @is_full() and era.start > @all[@all.size - 1].start
+}
+
+// Puts an era after all the others.
+pub fn Eras.add(edit self, era: Era) {
+  require @can_add(era)
+
+  @all.push(era)
+}
+
 pub fn Eras.can_split_at(self, age: EraAge) -> Bool {
   not @is_full() and @all.all(era => era.start != age)
 }

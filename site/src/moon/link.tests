@@ -1,0 +1,46 @@
+// The entries that are kept, and whether that's all of them.
+fn kept(later: Str) -> (Text, Bool) {
+  reading = read_eras(Forces {}, later)
+  (spell_later_eras(reading.eras), reading.is_whole)
+}
+
+expect kept("") == ("", true)
+expect kept("2-0-0-0_24-100-12-40") == ("2-0-0-0_24-100-12-40", true)
+expect kept("9-100-1-32_5-50-2-2_12-101-0-0_15-60_20-30-0-0") == ("9-100-1-32_20-30-0-0", false)
+
+test "an entry is a start, a strain, impacts and a drift" {
+  expect read_eras(Forces { strain: 1 }, "9-65-3-12").eras.all == [
+    Era { start: 1, forces: Forces { strain: 1 } },
+    Era { start: 9, forces: Forces { strain: 65, impacts: 3, drift: 12 } },
+  ]
+}
+
+test "a bad entry is left out, and the ones round it are kept" {
+  malformed = [
+    "", "9", "9-1-1", "9-1-1-1-1", "9-1-1-", "-9-1-1-1", "9--1-1", "9-+1-1-1", "9-1.0-1-1",
+  ]
+  unreadable = ["9-1-1-x", " 9-1-1-1", "9-१-1-1", "9-99999999999999999999-1-1"]
+  out_of_range = ["0-1-1-1", "25-1-1-1", "9-101-1-1", "9-1-13-1", "9-1-1-41", "23-101-1-1"]
+  too_early = ["1-1-1-1", "4-1-1-1", "5-1-1-1"]
+  for entry in malformed[..] + unreadable + out_of_range + too_early {
+    expect kept("5-50-5-5_{entry}_20-30-0-0") == ("5-50-5-5_20-30-0-0", false)
+  }
+
+  expect kept("1-50-5-5") == ("", false)
+}
+
+test "a seventh era is left out, but an entry that was left out doesn't count as one" {
+  five = "2-0-0-0_3-0-0-0_4-0-0-0_5-0-0-0_6-0-0-0"
+  expect kept(five) == (five, true)
+  expect kept("{five}_7-0-0-0") == (five, false)
+  expect kept("x_{five}") == (five, false)
+}
+
+test "any eras read back from their link" (first: Forces, later: List<Era>) {
+  var eras = Eras(first)
+  for era in later.sorted_by(era => era.start) {
+    if eras.can_add(era) { eras.add(era) }
+  }
+
+  expect read_eras(first, spell_later_eras(eras)) == Reading { eras, is_whole: true }
+}
