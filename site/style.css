@@ -54,7 +54,14 @@
 .looks .segmented button { flex: 1 }
 .keepsakes { display: grid; grid-template-columns: 1fr 1fr; gap: 0.4rem }
 .keepsakes .ghost { grid-column: 1 / -1 }
-.controls .stack > button { width: 100% }
+.whole-moon { display: grid }
+
+.eras, .eras .stack { --gap: 0.75rem }
+.eras [role="tablist"] { gap: 0 }
+.eras [role="tab"] { flex: 1; min-width: 0; justify-content: center; padding-inline: 0; font-size: 0.8rem }
+.eras [role="tabpanel"] { padding: 0 }
+.eras h2 { font: 500 1.1rem/1.25 var(--serif) }
+.eras header p { margin: 0; font-size: 0.8rem }
 
 /* These colors are the ones in paint/lens.stet. */
 .key { display: flex; flex-wrap: wrap; justify-content: space-between; gap: 0.15rem }

@@ -3,7 +3,7 @@ import widgets/toasts
 import ./state/choosing
 import ./state/making
 import ./ui/chronicle { Chronicle }
-import ./ui/forces { ForceControls }
+import ./ui/era_controls { EraControls }
 import ./ui/keepsakes { CanvasLettering, Keepsakes, Lettering }
 import ./ui/looks { Looks }
 import ./ui/stage { Inset, Stage }
@@ -23,7 +23,7 @@ view Page() {
         <p class="alert warning" role="alert">"Part of this link couldn't be read."</p>
       }
     </header>
-    <div class="controls"><ForceControls/><Looks/><Keepsakes/></div>
+    <div class="controls"><EraControls/><Looks/><Keepsakes/></div>
     <Stage/>
     <TimeBar/>
     <aside id="notebook" class="notebook"><Inset/><Chronicle/></aside>

@@ -116,3 +116,14 @@ pub fn Eras.with_forces(self, index: Size, forces: Forces) -> Eras {
   all[index].forces = forces
   Eras { all }
 }
+
+pub fn Eras.title_of(self, index: Size) -> Text {
+  (first, last) = (@all[index].start, @last_age_of(index))
+  if first == last { "Age {first}" } else { "Ages {first} to {last}" }
+}
+
+// The same, for where there's little room.
+pub fn Eras.span_of(self, index: Size) -> Text {
+  (first, last) = (@all[index].start, @last_age_of(index))
+  if first == last { "{first}" } else { "{first}–{last}" }
+}

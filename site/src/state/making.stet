@@ -13,16 +13,13 @@ live reading = read_eras(forces_in_address(), router.query("eras") else "")
 
 pub live eras = @reading.eras
 pub live is_link_whole = @reading.is_whole
-pub live forces = @eras.all[0].forces
 pub live recipe = @eras.recipe(@seed)
 pub live history = History.grow(@recipe)
 pub live address = address_of(@seed, @eras)
 pub live name = moon_name(@seed)
 
-pub fn set_forces(chosen: Forces, slider: Str = "") { set_eras(@eras.with_forces(0, chosen), slider: slider) }
-
 // Changes that name the same slider are one step for Back, until the pointer is next pressed.
-fn set_eras(chosen: Eras, slider: Str = "") {
+pub fn set_eras(chosen: Eras, slider: Str = "") {
   if chosen != @eras { router.step(address_of(@seed, chosen), name: slider) }
 }
 

@@ -1,50 +1,46 @@
-// The sliders and presets that make up a recipe.
-import icons { Icon }
+// The sliders and presets that set the selected era's forces.
 import ../moon/recipe { Forces, Preset, most_impacts }
 import ../moon/tide { ice_strength }
-import ../state/making
+import ../state/tuning
 
 pub view ForceControls() {
-  forces = making.forces
+  forces = tuning.era.forces
 
-  <section class="stack" aria-label="Forces">
-    <Slider
-      label="Tidal strain"
-      most={100}
-      amount={forces.strain}
-      reading="{forces.strain} ppm"
-      hint={strain_hint(forces)}
-      on.slide={making.set_forces(Forces { ..making.forces, strain: value }, slider: "strain")}
-    />
-    <Slider
-      label="Impacts"
-      most={most_impacts}
-      amount={forces.impacts}
-      reading="{forces.impacts} per age"
-      hint="Each crater waits for a crack to split it."
-      on.slide={making.set_forces(Forces { ..making.forces, impacts: value }, slider: "impacts")}
-    />
-    <Slider
-      label="Shell drift"
-      most={40}
-      amount={forces.drift}
-      reading="{forces.drift}° per age"
-      hint="Turns new ice to the tide, and shears it."
-      on.slide={making.set_forces(Forces { ..making.forces, drift: value }, slider: "drift")}
-    />
-    <div class="presets" role="group" aria-label="Presets">
-      for preset in Preset.all {
-        <button
-          class="small"
-          aria-pressed={forces == preset.forces()}
-          on.click={making.set_forces(preset.forces())}
-        >
-          {preset.label}
-        </button>
-      }
-    </div>
-    <button on.click={making.reseed()}><Icon name={icons.dices}/>"Another moon"</button>
-  </section>
+  <Slider
+    label="Tidal strain"
+    most={100}
+    amount={forces.strain}
+    reading="{forces.strain} ppm"
+    hint={strain_hint(forces)}
+    on.slide={tuning.slide_forces(Forces { ..tuning.era.forces, strain: value }, "strain")}
+  />
+  <Slider
+    label="Impacts"
+    most={most_impacts}
+    amount={forces.impacts}
+    reading="{forces.impacts} per age"
+    hint="Each crater waits for a crack to split it."
+    on.slide={tuning.slide_forces(Forces { ..tuning.era.forces, impacts: value }, "impacts")}
+  />
+  <Slider
+    label="Shell drift"
+    most={40}
+    amount={forces.drift}
+    reading="{forces.drift}° per age"
+    hint="Turns new ice to the tide, and shears it."
+    on.slide={tuning.slide_forces(Forces { ..tuning.era.forces, drift: value }, "drift")}
+  />
+  <div class="presets" role="group" aria-label="Presets">
+    for preset in Preset.all {
+      <button
+        class="small"
+        aria-pressed={forces == preset.forces()}
+        on.click={tuning.set_forces(preset.forces())}
+      >
+        {preset.label}
+      </button>
+    }
+  </div>
 }
 
 fn strain_hint(forces: Forces) -> Text {

@@ -1,0 +1,20 @@
+// The era that the controls show and set.
+import ../moon/eras { EraAge }
+import ../moon/recipe { Forces }
+import ./making
+
+// An age in the selected era. Whatever Back does to the eras, one of them still has this age.
+var anchor: EraAge = 1
+
+pub live index = making.eras.index_at(@anchor)
+pub live era = making.eras.all[@index]
+
+// An era keeps its last age when its start is moved.
+pub fn select(index: Size) { @anchor = making.eras.last_age_of(index) }
+
+pub fn set_forces(forces: Forces) { making.set_eras(making.eras.with_forces(@index, forces)) }
+
+// Each era's sliders are its own, so changes to two eras are never one step for Back.
+pub fn slide_forces(forces: Forces, slider: Str) {
+  making.set_eras(making.eras.with_forces(@index, forces), slider: "{slider} {@index}")
+}
