@@ -60,8 +60,16 @@
 .eras [role="tablist"] { gap: 0 }
 .eras [role="tab"] { flex: 1; min-width: 0; justify-content: center; padding-inline: 0; font-size: 0.8rem }
 .eras [role="tabpanel"] { padding: 0 }
-.eras h2 { font: 500 1.1rem/1.25 var(--serif) }
-.eras header p { margin: 0; font-size: 0.8rem }
+.eras [role="tabpanel"] > button { width: 100% }
+.eras h2 { margin: 0; font: 500 1.1rem/1.25 var(--serif) }
+.eras header { display: flex; flex-wrap: wrap; align-items: center; justify-content: space-between }
+.eras header > p { width: 100%; margin: 0; font-size: 0.8rem }
+
+.menu-title { margin: 0.4rem; text-align: center }
+
+/* The ages run down the columns, as the arrow keys do. */
+.age-menu { display: grid; grid-auto-flow: column; grid-template: repeat(6, 2.6rem) / repeat(4, 3rem) }
+.age-menu [role="menuitem"] { justify-content: center }
 
 /* These colors are the ones in paint/lens.stet. */
 .key { display: flex; flex-wrap: wrap; justify-content: space-between; gap: 0.15rem }

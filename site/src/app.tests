@@ -75,7 +75,7 @@ test "Back and Forward retrace every change to the moon, whichever control made 
   tab = open_tab("/")
   tab.type("Age", "1")
   var moons: List<List<Text>> = [moon_shown(tab)]
-  controls = tab.texts(css("[aria-label=Forces] button")).reversed()
+  controls = tab.texts(css(".presets button, .whole-moon button")).reversed()
     + tab.texts(css("[aria-label=Forces] .slider span:first-child"))
   expect controls.size >= 8
 

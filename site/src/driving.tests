@@ -1,6 +1,6 @@
 // Steps that the page tests share.
 import math { tau }
-import test_tabs { BrowserTab, TestColor, becomes_true, css, open_tab }
+import test_tabs { BrowserTab, TestColor, becomes_true, css, open_tab, role }
 
 pub fn open_moon(address: Str = "/") -> BrowserTab {
   tab = open_tab(address)
@@ -35,4 +35,9 @@ pub fn point_round_handle(tab: BrowserTab, slider: Str, y: F64) {
       expect tab.point_at(slider, x + 7.9 * angle.cos(), y + 7.9 * angle.sin()) succeeds
     }
   }
+}
+
+pub fn start_era(tab: BrowserTab, age: Int) {
+  tab.click("New era")
+  tab.click(role(:menuitem, "{age}"))
 }

@@ -18,3 +18,15 @@ pub fn set_forces(forces: Forces) { making.set_eras(making.eras.with_forces(@ind
 pub fn slide_forces(forces: Forces, slider: Str) {
   making.set_eras(making.eras.with_forces(@index, forces), slider: "{slider} {@index}")
 }
+
+pub fn start_era_at(age: EraAge) {
+  making.set_eras(making.eras.split_at(age))
+  select(making.eras.index_at(age))
+}
+
+pub fn move_start(age: EraAge) {
+  select(@index)  // Back may have left the anchor among the ages that the era is giving up.
+  making.set_eras(making.eras.with_start(@index, age), slider: "start {@index}")
+}
+
+pub fn remove_era() { making.set_eras(making.eras.without(@index)) }

@@ -1,10 +1,12 @@
-// The controls that choose an era, and those that change the whole moon.
+// The controls that choose, start, move and remove eras, and those that change the whole moon.
 import icons { Icon }
+import widgets/menus
 import widgets/tabs
+import ../moon/recipe { last_age }
 import ../state/making
 import ../state/playback
 import ../state/tuning
-import ./forces { ForceControls }
+import ./forces { ForceControls, Slider }
 
 pub view EraControls() {
   count = making.eras.all.size
@@ -23,9 +25,12 @@ pub view EraControls() {
     <tabs.Panel id="eras" class="stack">
       <header>
         <h2>{making.eras.title_of(tuning.index)}</h2>
+        if not making.eras.is_full() { <NewEra/> }
         <Standing/>
+        if making.eras.is_full() { <p class="muted">"No new era: a moon has six at most."</p> }
       </header>
       <ForceControls/>
+      if tuning.index > 0 { <EraStart/> }
     </tabs.Panel>
     <div class="whole-moon" role="group" aria-label="Whole moon">
       <button on.click={making.reseed()}><Icon name={icons.dices}/>"Another moon"</button>
@@ -40,4 +45,44 @@ view Standing() {
   } else {
     <p class="muted">"Era {tuning.index + 1} of {making.eras.all.size}"</p>
   }
+}
+
+view NewEra() {
+  <menus.Menu class="small" popup_label="Start a new era at age">
+    view label() { <Icon name={icons.plus}/>"New era" }
+    <p class="menu-title" aria-hidden="true">"Start a new era at age"</p>
+    <div class="age-menu">
+      for age in 1..=last_age {
+        <menus.MenuItem
+          disabled={not making.eras.can_split_at(age)}
+          on.click={tuning.start_era_at(age)}
+        >
+          "{age}"
+        </menus.MenuItem>
+      }
+    </div>
+  </menus.Menu>
+}
+
+view EraStart() {
+  (earliest, latest) = making.eras.start_limits(tuning.index)
+
+  <Slider
+    label="Era starts at"
+    least={earliest}
+    most={latest}
+    amount={tuning.era.start}
+    reading="age {tuning.era.start}"
+    hint={
+      if earliest == latest {
+        "No room to move: every era keeps an age."
+      } else {
+        "Any age from {earliest} to {latest}."
+      }
+    }
+    on.slide={tuning.move_start(value)}
+  />
+  <button class="small" on.click={tuning.remove_era()}>
+    <Icon name={icons.trash}/>"Remove this era"
+  </button>
 }
