@@ -47,14 +47,14 @@
 .slider { grid-template-columns: 1fr auto; gap: 0.15rem }
 .slider input, .slider small { grid-column: 1 / -1; width: 100%; margin: 0 }
 .slider .reading { color: var(--ice); font-variant-numeric: tabular-nums }
-.presets { display: grid; grid-template-columns: 1fr 1fr; gap: 0.4rem }
-.presets [aria-pressed="true"] { box-shadow: inset 0 0 0 1px var(--ice); color: var(--ice) }
+.presets, .whole-moon { display: grid; grid-template-columns: 1fr 1fr; gap: 0.4rem }
+.eras [aria-pressed="true"] { box-shadow: inset 0 0 0 1px var(--ice); color: var(--ice) }
 .controls > * + * { padding-top: 1rem; border-top: 1px solid var(--line) }
 .looks .segmented { display: flex; width: 100% }
 .looks .segmented button { flex: 1 }
 .keepsakes { display: grid; grid-template-columns: 1fr 1fr; gap: 0.4rem }
 .keepsakes .ghost { grid-column: 1 / -1 }
-.whole-moon { display: grid }
+.whole-moon > :not(.small) { grid-column: 1 / -1 }
 
 .eras, .eras .stack { --gap: 0.75rem }
 .eras [role="tablist"] { gap: 0 }

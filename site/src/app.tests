@@ -77,7 +77,7 @@ test "Back and Forward retrace every change to the moon, whichever control made 
   var moons: List<List<Text>> = [moon_shown(tab)]
   controls = tab.texts(css(".presets button, .whole-moon button")).reversed()
     + tab.texts(css("[aria-label=Forces] .slider span:first-child"))
-  expect controls.size >= 8
+  expect controls.size >= 10
 
   // Each is used twice. That makes two other moons, but a preset has nothing more to change.
   for control in controls {
@@ -96,7 +96,7 @@ test "Back and Forward retrace every change to the moon, whichever control made 
     }
   }
 
-  expect moons.size >= 13
+  expect moons.size >= 15
   for moon in moons[..moons.size - 1].reversed() {
     tab.back()
     expect moon_shown(tab) == moon

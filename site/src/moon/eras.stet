@@ -1,5 +1,5 @@
 // How a moon's life is divided into runs of ages that have the same forces.
-import ./recipe { Forces, Recipe, Seed, last_age }
+import ./recipe { Forces, Preset, Recipe, Seed, last_age }
 
 pub const most_eras = 6
 
@@ -126,4 +126,28 @@ pub fn Eras.title_of(self, index: Size) -> Text {
 pub fn Eras.span_of(self, index: Size) -> Text {
   (first, last) = (@all[index].start, @last_age_of(index))
   if first == last { "{first}" } else { "{first}–{last}" }
+}
+
+// A preset for all of the eras at once.
+pub table Life | label: Str {
+  awakening | "Awakening"
+  freezing | "Freezing"
+}
+
+pub fn Life.eras(self) -> Eras {
+  match self {
+    :awakening => Eras {
+      all: [
+        Era { start: 1, forces: Preset.battered.forces() },
+        Era { start: 13, forces: Preset.shattered.forces() },
+      ],
+    }
+    :freezing => Eras {
+      all: [
+        Era { start: 1, forces: Forces { strain: 100, impacts: 8, drift: 32 } },
+        Era { start: 9, forces: Forces { strain: 65, impacts: 3, drift: 12 } },
+        Era { start: 17, forces: Forces { strain: 30, impacts: 1, drift: 0 } },
+      ],
+    }
+  }
 }

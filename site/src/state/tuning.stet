@@ -1,5 +1,5 @@
 // The era that the controls show and set.
-import ../moon/eras { EraAge }
+import ../moon/eras { EraAge, Life }
 import ../moon/recipe { Forces }
 import ./making
 
@@ -30,3 +30,8 @@ pub fn move_start(age: EraAge) {
 }
 
 pub fn remove_era() { making.set_eras(making.eras.without(@index)) }
+
+pub fn replace_eras(life: Life) {
+  making.set_eras(life.eras())
+  @anchor = 1
+}

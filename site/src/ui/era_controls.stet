@@ -2,6 +2,7 @@
 import icons { Icon }
 import widgets/menus
 import widgets/tabs
+import ../moon/eras { Life }
 import ../moon/recipe { last_age }
 import ../state/making
 import ../state/playback
@@ -33,6 +34,16 @@ pub view EraControls() {
       if tuning.index > 0 { <EraStart/> }
     </tabs.Panel>
     <div class="whole-moon" role="group" aria-label="Whole moon">
+      <small class="muted">"Or replace all the eras:"</small>
+      for life in Life.all {
+        <button
+          class="small"
+          aria-pressed={making.eras == life.eras()}
+          on.click={tuning.replace_eras(life)}
+        >
+          {life.label}
+        </button>
+      }
       <button on.click={making.reseed()}><Icon name={icons.dices}/>"Another moon"</button>
     </div>
   </section>

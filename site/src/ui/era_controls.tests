@@ -123,6 +123,28 @@ test "a shell that stops drifting at age 13 goes on cracking where it had got to
   expect tab.texts(css(".chronicle li"))[0] == "161 Elis Ridge 2,247 km long"
 }
 
+test "Awakening batters a moon and then shatters it, and another moon keeps both eras" {
+  set_time_limit(120s)
+  tab = open_tab("{opening}&eras=5-0-0-0_20-0-0-0")
+  tab.click("20–24")
+  tab.click("Awakening")
+  expect link(tab) == "/?moon=6&strain=44&impacts=12&drift=10&eras=13-100-1-32"
+  expect heading(tab) == "Ages 1 to 12" and tab.is_visible("129 cracks and 156 craters")
+  expect tab.texts(css(".eras [aria-pressed=true]")) == ["Battered", "Awakening"]
+  tab.type("Age", "12")
+  expect tab.is_visible("5 cracks and 144 craters")
+  tab.type("Age", "13")
+  expect tab.texts(css(".chronicle li"))[0].starts_with("150 Adera Ridge ")
+
+  tab.click("13–24")
+  expect lit_presets(tab) == ["Shattered"]
+  tab.click("Locked")
+  expect link(tab) == "/?moon=6&strain=44&impacts=12&drift=10&eras=13-72-2-0"
+  tab.click("Another moon")
+  expect link(tab).ends_with("&strain=44&impacts=12&drift=10&eras=13-72-2-0")
+  expect not link(tab).contains("moon=6&") and heading(tab) == "Ages 13 to 24"
+}
+
 const freezing = "/?moon=6&strain=100&impacts=8&drift=32&eras=9-65-3-12_17-30-1-0"
 
 fn start_limits(tab: BrowserTab) -> List<Text?> {
@@ -131,7 +153,9 @@ fn start_limits(tab: BrowserTab) -> List<Text?> {
 
 test "one drag of an era's start is one step for Back, and so is removing the era" {
   set_time_limit(120s)
-  tab = open_tab(freezing)
+  tab = open_tab("/")
+  tab.click("Freezing")
+  expect link(tab) == freezing and tab.is_visible("111 cracks and 96 craters")
   expect not tab.is_visible("Era starts at") and not tab.is_visible("Remove this era")
   tab.click("17–24")
   expect start_limits(tab) == ["10", "24"] and tab.value("Era starts at") == "17"
