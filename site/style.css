@@ -39,7 +39,7 @@
   overflow-y: auto;
 }
 
-.controls { grid-area: controls }
+.controls { grid-area: controls; gap: 0.75rem; padding-block: 1rem }
 .notebook { grid-area: notebook }
 
 /* The controls */
@@ -49,16 +49,17 @@
 .slider .reading { color: var(--ice); font-variant-numeric: tabular-nums }
 .presets, .whole-moon { display: grid; grid-template-columns: 1fr 1fr; gap: 0.4rem }
 .eras [aria-pressed="true"] { box-shadow: inset 0 0 0 1px var(--ice); color: var(--ice) }
-.controls > * + * { padding-top: 1rem; border-top: 1px solid var(--line) }
+.controls > * + * { padding-top: 0.75rem; border-top: 1px solid var(--line) }
 .looks .segmented { display: flex; width: 100% }
 .looks .segmented button { flex: 1 }
 .keepsakes { display: grid; grid-template-columns: 1fr 1fr; gap: 0.4rem }
 .keepsakes .ghost { grid-column: 1 / -1 }
 .whole-moon > :not(.small) { grid-column: 1 / -1 }
+.whole-moon > :last-child { margin-top: 0.4rem }
 
-.eras, .eras .stack { --gap: 0.75rem }
+.eras, .eras .stack { --gap: 0.55rem }
 .eras [role="tablist"] { gap: 0 }
-.eras [role="tab"] { flex: 1; min-width: 0; justify-content: center; padding-inline: 0; font-size: 0.8rem }
+.eras [role="tab"] { flex: auto; min-width: 0; justify-content: center; padding-inline: 0; font-size: 0.8rem }
 .eras [role="tabpanel"] { padding: 0 }
 .eras [role="tabpanel"] > button { width: 100% }
 .eras h2 { margin: 0; font: 500 1.1rem/1.25 var(--serif) }
@@ -170,19 +171,42 @@ canvas { display: block; width: 100%; aspect-ratio: 2; contain: size }
 
 .time-bar {
   grid-area: timeline;
-  display: flex;
+  display: grid;
+  grid-template:
+    "key  track ." 1.5rem
+    "play track age" auto / 9.2rem minmax(0, 1fr) 6.5rem;
   align-items: center;
-  gap: 1rem;
+  gap: 0 1rem;
   padding: 0.7rem 1.1rem;
   border: solid var(--line);
   border-width: 1px 1px 0;
 }
 
-.time-bar button { flex: none; width: 9.2rem }
+.time-bar > button { grid-area: play; width: 9.2rem }
+
+.chart-key {
+  grid-area: key;
+  display: flex;
+  gap: 0.8rem;
+  margin: 0;
+  font-size: 0.8rem;
+  color: var(--muted-foreground);
+}
+
+.chart-key span::before {
+  content: "";
+  display: inline-block;
+  width: 0.6rem;
+  height: 0.6rem;
+  margin-right: 0.3rem;
+}
+
+.for-cracks::before { background: var(--rust) }
+.for-craters::before { background: var(--ice) }
 
 .age {
-  flex: none;
-  width: 6.5rem;
+  grid-area: age;
+  margin: 0;
   text-align: right;
   white-space: nowrap;
   color: var(--muted-foreground);
@@ -190,9 +214,43 @@ canvas { display: block; width: 100%; aspect-ratio: 2; contain: size }
 
 .age strong { font: 1.4rem var(--serif); color: var(--foreground) }
 
-/* The slider reaches up over the chart, so that a press on a bar goes to its age. */
-.track { position: relative; flex: 1; min-width: 0 }
+.track { --age: calc((100% - 16px) / 24); grid-area: track; position: relative }
 
+/* Each era is over the bars of its ages. */
+.era-strip { display: flex; width: calc(24 * var(--age)); margin-left: calc(8px + var(--age) / 2) }
+
+.era-strip button {
+  flex-basis: 0;
+  display: grid;
+  place-content: center;
+  min-width: 0;
+  height: 1.5rem;
+  min-height: 0;
+  padding: 0;
+  border-radius: 3px 3px 0 0;
+  box-shadow: inset 0 0 0 1px var(--panel);
+  background: #222e3f;
+  color: #c3cedb;
+  font-size: 0.65rem;
+  white-space: nowrap;
+  container-type: inline-size;
+}
+
+.era-strip button:hover { background: #33445c }
+.era-strip button:focus-visible { z-index: 1 }
+
+.era-strip button[aria-pressed="true"] {
+  box-shadow: inset 0 0 0 1px var(--panel), inset 0 3px var(--foreground);
+  background: #4b6486;
+  color: white;
+}
+
+/* A narrow era shows just its start, or nothing if even that won't fit. */
+.era-strip span { display: none }
+@container (width >= 2.3rem) { .era-strip .span { display: block } }
+@container (0.85rem <= width < 2.3rem) { .era-strip .start { display: block } }
+
+/* The slider reaches up over the chart, so that a press on a bar goes to its age. */
 .track input {
   position: relative;
   display: block;
@@ -209,7 +267,6 @@ canvas { display: block; width: 100%; aspect-ratio: 2; contain: size }
 
 /* Each bar's middle is over the middle of the slider's 16px thumb. */
 .track svg {
-  --age: calc((100% - 16px) / 24);
   position: absolute;
   left: calc(8px - var(--age) / 2);
   width: calc(25 * var(--age));
@@ -217,6 +274,7 @@ canvas { display: block; width: 100%; aspect-ratio: 2; contain: size }
   height: 2.1rem;
 }
 
+.track .selected-era { fill: var(--foreground); opacity: 0.12 }
 .track .cracks { fill: var(--rust) }
 .track .craters { fill: var(--ice) }
 .track .future { opacity: 0.22 }
@@ -296,6 +354,5 @@ canvas { display: block; width: 100%; aspect-ratio: 2; contain: size }
   }
 
   .observatory:has(.chronicle header) .inset, .hint { display: none }
-  .time-bar { flex-wrap: wrap; justify-content: space-between; gap: 0.5rem }
-  .track { flex-basis: 100%; order: -1 }
+  .time-bar { grid-template: "key key" "track track" "play age" / auto minmax(0, 1fr); gap: 0.5rem }
 }

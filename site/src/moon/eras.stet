@@ -22,6 +22,8 @@ pub fn Eras.last_age_of(self, index: Size) -> EraAge {
   if index + 1 < @all.size { @all[index + 1].start - 1 } else { last_age }
 }
 
+pub fn Eras.length_of(self, index: Size) -> Int { @last_age_of(index) - @all[index].start + 1 }
+
 // Which era an age is in.
 pub fn Eras.index_at(self, age: EraAge) -> Size {
   claim result < @all.size

@@ -28,7 +28,7 @@ pub view EraControls() {
         <h2>{making.eras.title_of(tuning.index)}</h2>
         if not making.eras.is_full() { <NewEra/> }
         <Standing/>
-        if making.eras.is_full() { <p class="muted">"No new era: a moon has six at most."</p> }
+        if making.eras.is_full() { <p class="muted">"A moon can't have more than six eras."</p> }
       </header>
       <ForceControls/>
       if tuning.index > 0 { <EraStart/> }

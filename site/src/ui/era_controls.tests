@@ -214,12 +214,12 @@ test "on a phone, each of six eras can be selected by touch and by keys, and a s
   tab.resize(390, 844)
   tab.visit("/")
   for age in [2, 3, 4, 5, 24] {
-    expect not tab.is_visible("No new era: a moon has six at most.")
+    expect not tab.is_visible("A moon can't have more than six eras.")
     tab.tap("New era")
     tab.tap(role(:menuitem, "{age}"))
   }
 
-  expect not tab.is_visible("New era") and tab.is_visible("No new era: a moon has six at most.")
+  expect not tab.is_visible("New era") and tab.is_visible("A moon can't have more than six eras.")
   expect tab.count(css(".eras:focus-within")) == 1
   expect tab.is_visible("193 cracks and 96 craters") and not tab.overflows_horizontally(css("html"))
   titles = ["Age 1", "Age 2", "Age 3", "Age 4", "Ages 5 to 23", "Age 24"]

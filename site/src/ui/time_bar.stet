@@ -1,13 +1,17 @@
-// The time slider, under a chart of how much happened in each age.
+// The time slider, under the eras and a chart of how much happened in each age.
 import icons { Icon }
 import ../moon/recipe { last_age }
 import ../moon/tally { Tally }
 import ../moon/timeline { last_tick }
 import ../state/making
 import ../state/playback
+import ../state/tuning
 
 pub view TimeBar() {
   <section class="time-bar" aria-label="Time">
+    <p class="chart-key">
+      <span class="for-cracks">"Cracks"</span><span class="for-craters">"Craters"</span>
+    </p>
     <button class="primary" on.click={playback.play_or_pause()}>
       if playback.is_playing {
         <Icon name={icons.pause}/>
@@ -18,6 +22,7 @@ pub view TimeBar() {
       }
     </button>
     <div class="track">
+      <EraStrip/>
       <Activity/>
       <input
         type="range"
@@ -36,6 +41,23 @@ pub view TimeBar() {
   </section>
 }
 
+view EraStrip() {
+  <div class="era-strip" role="group" aria-label="Eras along the chart">
+    for index, era in making.eras.all key index {
+      <button
+        class="plain"
+        style.flex-grow="{making.eras.length_of(index)}"
+        aria-label={making.eras.title_of(index)}
+        aria-pressed={index == tuning.index}
+        on.click={tuning.select(index)}
+      >
+        <span class="span">{making.eras.span_of(index)}</span>
+        <span class="start">"{era.start}"</span>
+      </button>
+    }
+  </div>
+}
+
 view Activity() {
   live tallies = List.filled_by(last_age + 1, age => {
     Tally.of(making.history.events.filter(event => event.age == age))
@@ -44,6 +66,12 @@ view Activity() {
   live tallest = max(@tallies.map(tally => tally.cracks + tally.craters).max() else 0, 1)
 
   <svg viewBox="0 0 {last_age + 1} {@tallest}" preserveAspectRatio="none" aria-hidden="true">
+    <rect
+      class="selected-era"
+      x={tuning.era.start}
+      width={making.eras.length_of(tuning.index)}
+      height={@tallest}
+    />
     for age, tally in @tallies key age {
       x = F64(age) + 0.2
       <g class.future={age > playback.age}>

@@ -1,4 +1,4 @@
-import test_tabs { BrowserTab, css, open_tab, wait }
+import test_tabs { BrowserTab, css, open_blank_tab, open_tab, wait }
 import ../driving { color_on_stage, point_round_handle }
 
 with test_tabs
@@ -87,4 +87,56 @@ test "the handle isn't clipped at the first or the last age" {
   set_time_limit(120s)
   tab = open_tab("/?strain=0")
   point_round_handle(tab, "Age", y: tab.bounding_box("Age").height - 10.0)
+}
+
+const six_eras = "/?eras=2-75-4-16_3-75-4-16_4-75-4-16_5-75-4-16_24-75-4-16"
+
+test "each era lies over its own ages' bars, and overlaps nothing" {
+  set_time_limit(120s)
+  tab = open_tab(six_eras)
+  for width in [320, 390, 800, 1100, 1280] {
+    tab.resize(width, 844)
+    expect not tab.overflows_horizontally(css("html"))
+    (eras, bars) = (
+      tab.bounding_boxes(css(".era-strip button")),
+      tab.bounding_boxes(css(".craters:not([height='0'])")),
+    )
+    others = [css(".chart-key"), css(".age"), "Grow it again", "Age"].map(
+      target => tab.bounding_box(target)
+    )
+    for i, (first, last) in [(1, 1), (2, 2), (3, 3), (4, 4), (5, 23), (24, 24)] {
+      era = eras[i]
+      expect era.x < bars[first - 1].x
+        and bars[last - 1].x + bars[last - 1].width < era.x + era.width
+      expect i == 0 or eras[i - 1].x + eras[i - 1].width < era.x + 0.1
+      expect others.all(other => not other.overlaps(era))
+      expect not tab.overflows_horizontally(css(".era-strip button:nth-of-type({i + 1})"))
+    }
+  }
+}
+
+test "on a phone, a touch or a key selects an era on the chart and marks it, at the same age" {
+  set_time_limit(120s)
+  tab = open_blank_tab()
+  tab.add_touch_screen()
+  tab.resize(390, 844)
+  tab.visit(six_eras)
+  tab.type("Age", "7")
+  expect tab.texts(css(".era-strip span")) == ["1", "2", "3", "4", "5–23", "24"]
+  for by_touch in [true, false] {
+    for i, title in ["Age 1", "Age 2", "Age 3", "Age 4", "Ages 5 to 23", "Age 24"] {
+      button = css(".era-strip button:nth-of-type({i + 1})")
+      if by_touch { tab.tap(button) } else { tab.press_in(button, "enter") }
+      expect tab.texts(css(".eras h2")) == [title] and tab.value("Age") == "7"
+      expect tab.name_of(css(".era-strip [aria-pressed=true]")) == title
+      (era, shade) = (tab.bounding_box(button), tab.bounding_box(css(".selected-era")))
+      expect shade.x.is_near(era.x, 0.5) and shade.width.is_near(era.width, 0.5)
+    }
+  }
+}
+
+test "the chart's key names its two colors" {
+  set_time_limit(120s)
+  tab = open_tab("/")
+  expect tab.texts(css(".chart-key span")) == ["Cracks", "Craters"]
 }
