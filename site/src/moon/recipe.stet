@@ -31,6 +31,13 @@ pub fn Recipe.forces_in(self, age: Age) -> Forces { @ages[max(age, 1) - 1] }
 // How many degrees the shell has turned by an age.
 pub fn Recipe.turn_in(self, age: Age) -> Int { @ages[..age].sum(forces => forces.drift) }
 
+// Whether two recipes have the same number, and the same forces up to the end of an age.
+pub fn Recipe.agrees_through(self, other: Recipe, age: Age) -> Bool {
+  claim result == (@seed == other.seed and every early in 1..=age { @forces_in(early) == other.forces_in(early) })
+
+  @seed == other.seed and @ages[..age] == other.ages[..age]
+}
+
 pub table Preset | label: Str  | strain: Strain | impacts: Impacts | drift: Drift {
   restless       | "Restless"  | 75             | 4                | 16
   shattered      | "Shattered" | 100            | 1                | 32

@@ -1,9 +1,9 @@
-import test_tabs { BrowserTab, becomes_true, css, open_tab, wait }
-import ../driving { color_on_stage }
+import test_tabs { BrowserTab, becomes_true, css, open_tab, role, wait }
+import ../driving { color_on_stage, start_era }
 import ../moon/fate { fate_of }
 import ../moon/history { History }
-import ../moon/recipe { Recipe }
-import ../moon/samples { steady }
+import ../moon/recipe { Forces, Preset, Recipe }
+import ../moon/samples { changed_from, steady }
 import ../moon/survey { has_remnant }
 import ../moon/tide { Tide }
 
@@ -413,4 +413,60 @@ test "a scar that's wiped out no longer says what buried its spot" {
   expect sequel(tab) == ["Nothing of it is left."] and not tab.is_visible("Spot buried by")
   expect tab.texts(css(".chronicle h3")).first() == "Wiped out by"
   expect tab.texts(css(".chronicle ol:nth-of-type(1) li")) == ["155 Lireda Crater age 13"]
+}
+
+test "a story stays open and up to date while only later ages change" {
+  set_time_limit(120s)
+  tab = open_story("Cadoch Band", 3)
+  tab.type("Age", "24")
+  expect_buried_by(tab, "198 Saros Crater age 16")
+  start_era(tab, 16)
+  tab.type("Impacts", "0")
+  expect tab.texts(css(".chronicle h2")) == ["Cadoch Band"]
+  expect tab.is_visible("193 cracks and 60 craters") and tab.is_visible("Event 36 of 253, in age 3")
+  expect_moved(tab, 46)
+  crossers = fate_of(changed_from(Recipe {}, 16, Forces { impacts: 0 }), 35).crossers
+  expect crossers != fate_of(Recipe {}, 35).crossers
+  expect listed_under(tab, "Crossed since by") == crossers.map(index => index + 1)
+
+  wait(1s)
+  tab.back()
+  expect_buried_by(tab, "198 Saros Crater age 16")
+  tab.click("1–15")
+  tab.type("Tidal strain", "76")
+  expect tab.texts(css(".chronicle h2")) == ["What happened in age 24"]
+}
+
+test "a story closes just when the moon's number changes, or the forces of its age or before" {
+  set_time_limit(120s)
+  tab = open_story("Cadoch Band", 3)
+  start_era(tab, 2)
+  tab.click("Remove this era")
+  start_era(tab, 5)
+  tab.click("Battered")
+  tab.type("Era starts at", "4")
+  expect tab.texts(css(".chronicle h2")) == ["Cadoch Band"]
+  if each(true, false) { tab.type("Era starts at", "3") } else { tab.click("Another moon") }
+  expect tab.texts(css(".chronicle h2")) == ["What happened in age 3"]
+}
+
+test "a story gives its own age's tide, whichever era is selected" {
+  set_time_limit(120s)
+  tab = open_story("Adera Ridge", 13, forces: "strain=44&impacts=12&drift=10&eras=13-100-1-32")
+  recipe = changed_from(steady(strain: 44, impacts: 12, drift: 10), 13, Preset.shattered.forces())
+  strain = Tide.during(recipe, 13).stretch_at(History.grow(recipe).events[149].origin()).amount
+  expect strain > 44.0
+  for era in ["1–12", "13–24"] {
+    tab.click(css(".eras [role=tab]", text: era))
+    expect tab.has_text(css(".chronicle"), "by {strain.ceil()} ppm, past its strength of 40.")
+  }
+}
+
+test "Escape closes the menu for a new era, and leaves the story open" {
+  set_time_limit(120s)
+  tab = open_story("Cadoch Band", 3)
+  tab.click("New era")
+  expect tab.is_visible(role(:menu))
+  tab.press("escape")
+  expect not tab.is_visible(role(:menu)) and tab.texts(css(".chronicle h2")) == ["Cadoch Band"]
 }
