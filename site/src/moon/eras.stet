@@ -37,6 +37,7 @@ pub fn Eras.forces_in(self, age: EraAge) -> Forces { @all[@index_at(age)].forces
 // This is all that the geology and the painter are given, so they can't tell where eras start.
 pub fn Eras.recipe(self, seed: Seed) -> Recipe {
   claim result.seed == seed
+  claim every i in 0..last_age { result.ages[i] == @forces_in(i + 1) }
   claim every i, era in @all {
     every age in era.start..=@last_age_of(i) { result.forces_in(age) == era.forces }
   }
@@ -45,6 +46,15 @@ pub fn Eras.recipe(self, seed: Seed) -> Recipe {
   for age in 1..=last_age { recipe.ages[age - 1] = @forces_in(age) }
 
   recipe
+}
+
+// A moon depends only on its number and each age's forces, however the ages are divided.
+pub proof fn division_changes_nothing(one: Eras, other: Eras, seed: Seed) {
+  require every age in 1..=last_age { one.forces_in(age) == other.forces_in(age) }
+
+  claim identical(one.recipe(seed), other.recipe(seed))
+
+  prove every i in 0..last_age { one.recipe(seed).ages[i] == other.recipe(seed).ages[i] }
 }
 
 pub fn Eras.is_full(self) -> Bool { @all.size == most_eras }
@@ -86,6 +96,19 @@ pub fn Eras.start_limits(self, index: Size) -> (EraAge, EraAge) {
 pub fn Eras.with_start(self, index: Size, start: EraAge) -> Eras {
   require 1 <= index < @all.size
   require @start_limits(index).0 <= start <= @start_limits(index).1
+
+  // Only the ages that pass from one era to the other get new forces.
+  claim result.all.size == @all.size and result.all[index].start == start
+  claim every age in 1..=last_age {
+    result.forces_in(age)
+      == if start <= age < @all[index].start {
+        @all[index].forces
+      } else if @all[index].start <= age < start {
+        @all[index - 1].forces
+      } else {
+        @forces_in(age)
+      }
+  }
 
   var all = @all
   all[index].start = start
@@ -132,8 +155,8 @@ pub fn Eras.span_of(self, index: Size) -> Text {
 
 // A preset for all of the eras at once.
 pub table Life | label: Str {
-  awakening | "Awakening"
-  freezing | "Freezing"
+  awakening    | "Awakening"
+  freezing     | "Freezing"
 }
 
 pub fn Life.eras(self) -> Eras {

@@ -33,9 +33,31 @@ pub fn Recipe.turn_in(self, age: Age) -> Int { @ages[..age].sum(forces => forces
 
 // Whether two recipes have the same number, and the same forces up to the end of an age.
 pub fn Recipe.agrees_through(self, other: Recipe, age: Age) -> Bool {
-  claim result == (@seed == other.seed and every early in 1..=age { @forces_in(early) == other.forces_in(early) })
+  claim result
+    == (@seed == other.seed
+      and every early in 1..=age { @forces_in(early) == other.forces_in(early) })
 
-  @seed == other.seed and @ages[..age] == other.ages[..age]
+  for early in 1..=age {
+    if @forces_in(early) != other.forces_in(early) { return false }
+  }
+
+  @seed == other.seed
+}
+
+// The shell never jumps: in each age, it turns on by just that age's drift.
+pub proof fn drift_adds_up(recipe: Recipe, age: Age) {
+  claim recipe.turn_in(age)
+    == if age == 0 { 0 } else { recipe.turn_in(age - 1) + recipe.forces_in(age).drift }
+}
+
+pub proof fn same_past_same_turn(one: Recipe, other: Recipe, age: Age) {
+  require one.agrees_through(other, age)
+
+  claim one.turn_in(age) == other.turn_in(age)
+
+  drift_adds_up(one, age)
+  drift_adds_up(other, age)
+  if age > 0 { same_past_same_turn(one, other, age - 1) }
 }
 
 pub table Preset | label: Str  | strain: Strain | impacts: Impacts | drift: Drift {

@@ -2,7 +2,7 @@
 // and moves. Everything is measured from the shell, so when that drifts east, the bulge goes west.
 import math { tau }
 import random
-import ./recipe { Age, Drift, Forces, Recipe }
+import ./recipe { Age, Drift, Forces, Recipe, same_past_same_turn }
 import ./sphere { Chart, Vector, point_at }
 
 // Ice breaks if it's stretched by more than this many parts per million.
@@ -87,4 +87,12 @@ pub fn Tide.stretch_at(self, point: Vector) -> Stretch {
 
 pub proof fn strain_stays_within_recipe(recipe: Recipe, age: Age, point: Vector) {
   claim not (Tide.during(recipe, age).stretch_at(point).amount > F64(recipe.forces_in(age).strain))
+}
+
+pub proof fn same_past_same_tide(one: Recipe, other: Recipe, age: Age) {
+  require age >= 1, one.agrees_through(other, age)
+
+  claim identical(Tide.during(one, age), Tide.during(other, age))
+
+  same_past_same_turn(one, other, age)
 }

@@ -23,6 +23,8 @@ pub live chosen: Size? = match @surviving {
 // This doesn't depend on the time, so playback never has to wait for it.
 pub live chosen_fate = @surviving.map(index => fate_of(making.recipe, index))
 
-pub fn choose(index: Size) { @choice = Choice { recipe: making.recipe, index, age: making.history.events[index].age } }
+pub fn choose(index: Size) {
+  @choice = Choice { recipe: making.recipe, index, age: making.history.events[index].age }
+}
 
 pub fn clear() { @choice = none }

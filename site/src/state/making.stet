@@ -41,6 +41,9 @@ fn number_in_address(key: Str) -> Int { router.query(key)?.to_int() else -1 }
 
 fn address_of(moon: Seed, shown: Eras) -> Href {
   Forces { strain, impacts, drift } = shown.all[0].forces
-  if shown.all.size == 1 { return "?moon={moon}&strain={strain}&impacts={impacts}&drift={drift}" }
+  if shown.all.size == 1 {
+    return "?moon={moon}&strain={strain}&impacts={impacts}&drift={drift}"
+  }
+
   "?moon={moon}&strain={strain}&impacts={impacts}&drift={drift}&eras={spell_later_eras(shown)}"
 }
