@@ -53,8 +53,6 @@ pub proof fn division_changes_nothing(one: Eras, other: Eras, seed: Seed) {
   require every age in 1..=last_age { one.forces_in(age) == other.forces_in(age) }
 
   claim identical(one.recipe(seed), other.recipe(seed))
-
-  prove every i in 0..last_age { one.recipe(seed).ages[i] == other.recipe(seed).ages[i] }
 }
 
 pub fn Eras.is_full(self) -> Bool { @all.size == most_eras }

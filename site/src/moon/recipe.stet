@@ -55,8 +55,6 @@ pub proof fn same_past_same_turn(one: Recipe, other: Recipe, age: Age) {
 
   claim one.turn_in(age) == other.turn_in(age)
 
-  drift_adds_up(one, age)
-  drift_adds_up(other, age)
   if age > 0 { same_past_same_turn(one, other, age - 1) }
 }
 
