@@ -59,7 +59,7 @@
 
 .eras, .eras .stack { --gap: 0.55rem }
 .eras [role="tablist"] { gap: 0 }
-.eras [role="tab"] { flex: auto; min-width: 0; justify-content: center; padding-inline: 0; font-size: 0.8rem }
+.eras [role="tab"] { flex: auto; justify-content: center; padding-inline: 0; font-size: 0.8rem }
 .eras [role="tabpanel"] { padding: 0 }
 .eras [role="tabpanel"] > button { width: 100% }
 .eras h2 { margin: 0; font: 500 1.1rem/1.25 var(--serif) }
@@ -69,7 +69,7 @@
 .menu-title { margin: 0.4rem; text-align: center }
 
 /* The ages run down the columns, as the arrow keys do. */
-.age-menu { display: grid; grid-auto-flow: column; grid-template: repeat(6, 2.6rem) / repeat(4, 3rem) }
+.age-menu { display: grid; grid: repeat(6, 2.6rem) / auto-flow 3rem }
 .age-menu [role="menuitem"] { justify-content: center }
 
 /* These colors are the ones in paint/lens.stet. */

@@ -227,6 +227,7 @@ test "on a phone, each of six eras can be selected by touch and by keys, and a s
     target = css(".eras [role=tab]", text: span)
     tab.tap(target)
     expect heading(tab) == titles[i]
+    if i > 0 { expect tab.value("Era starts at") == span.cut_text("–").0 }
     expect tab.bounding_box(target).width >= 44.0 and not tab.overflows_horizontally(target)
   }
 
