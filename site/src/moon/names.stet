@@ -31,11 +31,14 @@ fn word(seed: Seed, number: Int) -> Text {
 
 pub fn moon_name(seed: Seed) -> Text { word(seed, 0) }
 
+// An event's name, without its kind.
+pub fn short_name(seed: Seed, index: Size) -> Text { word(seed, index + 1) }
+
 pub fn event_name(seed: Seed, index: Size, event: Event) -> Text {
   kind = match event.feature {
     :crack(crack) => if crack.is_band() { "Band" } else { "Ridge" }
     :crater(_) => "Crater"
   }
 
-  "{word(seed, index + 1)} {kind}"
+  "{short_name(seed, index)} {kind}"
 }

@@ -17,6 +17,18 @@ pub fn steady(
   Recipe { seed, ages: [Forces { strain, impacts, drift }; last_age] }
 }
 
+// The opening moon's widest craters, with their degrees north and east to within one.
+pub const opening_craters: List<(Text, F64, F64)> = [
+  ("Sarael", 44.0, -108.0),
+  ("Agys", 4.0, -72.0),
+  ("Cadeda", 39.0, 25.0),
+  ("Aran", 71.0, 136.0),
+  ("Beleth", 22.0, 104.0),
+  ("Ulis", -31.0, 118.0),
+  ("Isaine", 39.0, -70.0),
+  ("Saruna", 22.0, 43.0),
+]
+
 // A crack along the equator, which reaches half a radius to each side of longitude 0.
 pub fn equator_crack(half_width: F64, slip: F64 = 0.0) -> Crack {
   course = Course(-0.5, List.filled(161, 0.0))
