@@ -66,6 +66,12 @@ pub fn FlatMap.ground_at(self, column: Size, row: Size) -> Vector {
   point_at(90.0 - 180.0 * (F64(row) + 0.5) / F64(@height), longitude)
 }
 
+// The reverse of `ground_at`, in pixels from the top left corner. A pixel's middle is at a half.
+pub fn FlatMap.position_of(self, place: Vector) -> (F64, F64) {
+  east = wrap_longitude(longitude_of(place) - @center) + 180.0
+  (0.5 + F64(@width - 1) * east / 360.0, F64(@height) * (90.0 - latitude_of(place)) / 180.0)
+}
+
 // The width of a pixel at the equator, in moon radii.
 pub fn FlatMap.pixel_size(self) -> F64 { tau / F64(@width) }
 

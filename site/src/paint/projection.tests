@@ -19,6 +19,14 @@ test "the map's columns go round in even steps, and end where they began" {
   }
 }
 
+test "a pixel's ground is found at that pixel's middle, however the map is rolled" {
+  map = FlatMap { center: each(-180.0, 0.0, 30.0, 179.5), width: 390, height: 195 }
+  for (column, row) in [(1, 0), (100, 97), (388, 194)] {
+    (x, y) = map.position_of(map.ground_at(column, row))
+    expect (x - F64(column) - 0.5).hypot(y - F64(row) - 0.5) < 1e-6
+  }
+}
+
 test "the camera can't tip over a pole, or zoom past its limits" {
   expect Camera {}.moved(0.0, 9.0, 100.0) == Camera { latitude: 89.0, zoom: 8.0 }
   expect Camera {}.moved(0.0, -9.0, 0.0) == Camera { latitude: -89.0, zoom: 1.0 }
