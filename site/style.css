@@ -157,6 +157,8 @@ canvas { display: block; width: 100%; aspect-ratio: 2; contain: size }
 .for-keys, .stage:has(.globe:focus-visible) .hint:not(.for-keys) { visibility: hidden }
 .stage.unzoomed:has(.globe:focus-visible) .for-keys { visibility: visible }
 
+.names-switch { position: absolute; inset: auto 0.3rem 0.1rem auto; padding: 0.7rem }
+
 .meridians {
   display: grid;
   grid-template-columns: 1fr 2fr 2fr 2fr 1fr;
@@ -354,5 +356,6 @@ canvas { display: block; width: 100%; aspect-ratio: 2; contain: size }
   }
 
   .observatory:has(.chronicle header) .inset, .hint { display: none }
+  .names-switch { inset: 0.55rem 0 auto auto }
   .time-bar { grid-template: "key key" "track track" "play age" / auto minmax(0, 1fr); gap: 0.5rem }
 }

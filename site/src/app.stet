@@ -4,7 +4,8 @@ import ./state/choosing
 import ./state/making
 import ./ui/chronicle { Chronicle }
 import ./ui/era_controls { EraControls }
-import ./ui/keepsakes { CanvasLettering, Keepsakes, Lettering }
+import ./ui/keepsakes { Keepsakes }
+import ./ui/lettering { CanvasLettering, Lettering }
 import ./ui/looks { Looks }
 import ./ui/stage { Inset, Stage }
 import ./ui/time_bar { TimeBar }

@@ -1,6 +1,8 @@
 // Steps that the page tests share.
+import browser
 import math { tau }
 import test_tabs { BrowserTab, TestColor, becomes_true, css, open_tab, role }
+import ./ui/lettering { Lettering }
 
 pub fn open_moon(address: Str = "/") -> BrowserTab {
   tab = open_tab(address)
@@ -40,4 +42,11 @@ pub fn point_round_handle(tab: BrowserTab, slider: Str, y: F64) {
 pub fn start_era(tab: BrowserTab, age: Int) {
   tab.click("New era")
   tab.click(role(:menuitem, "{age}"))
+}
+
+// This writes nothing, and the test reads its calls.
+pub data BlankLettering {}
+
+pub BlankLettering is Lettering {
+  fn write(self, _pen: OffscreenCanvasRenderingContext2D, _words: Str, _x: Int, _y: Int) {}
 }

@@ -34,12 +34,12 @@ pub fn shifts_on(map: FlatMap) -> List<F64> {
 
 fn label_for(landmark: Landmark, map: FlatMap, type_size: F64, name_width: F64) -> Label {
   (x, y) = map.position_of(landmark.spot)
-  width = pixels((name_width + 2.0 * outline_width * type_size).ceil())
+  half_width = pixels((name_width / 2.0 + outline_width * type_size).ceil())
   height = pixels((plot_height * type_size).ceil())
   below = pixels(y + gap_from_dot * type_size)
   above = pixels(y - gap_from_dot * type_size) - height
   top = if below + height <= map.height { below } else { above }
-  plot = Plot { left: pixels(x - F64(width) / 2.0), top, width, height }
+  plot = Plot { left: pixels(x) - half_width, top, width: 2 * half_width, height }
   Label { name: landmark.name, x, y, plot }
 }
 

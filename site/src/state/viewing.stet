@@ -1,4 +1,5 @@
 // How the moon is being looked at.
+import ../moon/landmarks { Landmark, landmarks_among }
 import ../moon/sphere { Vector, wrap_longitude }
 import ../paint/color { ramp }
 import ../paint/lens { Lens }
@@ -21,6 +22,14 @@ pub var camera = Camera {}
 pub var map_center = 0.0
 pub var sun = usual_sun
 pub var lens = Lens.natural
+pub var has_names = false
+
+// The craters that a large flat map names.
+pub live landmarks: List<Landmark> = if @has_names {
+  landmarks_among(playback.events, making.recipe.seed)
+} else {
+  []
+}
 
 pub fn shot_of(wanted: Plate) -> Shot {
   Shot {
@@ -35,6 +44,8 @@ pub fn shot_of(wanted: Plate) -> Shot {
 pub fn show_plate(wanted: Plate) { @plate = wanted }
 
 pub fn set_lens(wanted: Lens) { @lens = wanted }
+
+pub fn show_names(is_wanted: Bool) { @has_names = is_wanted }
 
 pub fn set_sun(degrees: Int) { @sun = degrees }
 

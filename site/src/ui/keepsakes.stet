@@ -9,6 +9,7 @@ import ../state/making
 import ../state/playback
 import ../state/viewing { Plate }
 import ./darkroom { develop }
+import ./lettering { Lettering }
 
 table print_size(plate: Plate) -> (Size, Size) {
   :globe => (2048, 2048)
@@ -54,19 +55,6 @@ action save(plate: Plate) {
 
   file_name = "{name} {time} {plate.name}.png".lower_ascii().replace(" ", "-")
   Files.download(File([png], file_name, type: "image/png"))
-}
-
-// Words are written through a port, so that a test can read them.
-pub port Lettering {
-  write(pen: OffscreenCanvasRenderingContext2D, words: Str, x: Int, y: Int)
-}
-
-pub data CanvasLettering {}
-
-pub CanvasLettering is Lettering {
-  fn write(self, pen: OffscreenCanvasRenderingContext2D, words: Str, x: Int, y: Int) {
-    pen.fill_text(words, x, y)
-  }
 }
 
 fn add_caption(sheet: OffscreenCanvas, title: Str, detail: Str) {

@@ -1,6 +1,6 @@
 import test_tabs { BrowserTab, becomes_true, css, open_tab, wait }
 import ../bitmap { Bitmap }
-import ../driving { settle }
+import ../driving { BlankLettering, settle }
 import ../moon/samples { steady }
 import ../moon/timeline { end_of }
 import ../paint/projection { Camera }
@@ -180,13 +180,6 @@ test "the portrait's caption has a name and a line below, which says more partwa
   saved = tab.downloads().map(file => Bitmap.from_png(file.body))
   expect 200 < lettering_end(saved[0], 1920) == lettering_end(saved[1], 1920)
   expect 500 < lettering_end(saved[0], 1984) < lettering_end(saved[1], 1984) - 40
-}
-
-// This writes nothing, and the test reads its calls.
-type BlankLettering {}
-
-BlankLettering is Lettering {
-  fn write(self, _pen: OffscreenCanvasRenderingContext2D, _words: Str, _x: Int, _y: Int) {}
 }
 
 // The lines that were written on the one picture that's being saved, from the top down.

@@ -1,26 +1,37 @@
 // A canvas that keeps up with a shot. It shows a quick draft of each change, and sharpens that
 // once the changes stop.
 import browser
+import ../moon/landmarks { Landmark }
 import ../paint/shot { Shot }
 import ./darkroom { develop }
+import ./lettering { name_stamps }
 
 const most_pixels = 3_500_000.0
 const fewest_draft_pixels = 14_000.0
 const most_draft_pixels = 600_000.0
 const pause_before_sharpening = 90ms
+const type_pixels = 13.0
 
-data Order { shot: Shot, width: Size, height: Size }
+// The names go with the shot, so that they're never ahead of the ground that's been painted.
+data Order { shot: Shot, width: Size, height: Size, landmarks: List<Landmark>, type_size: F64 }
 
 // `draft_ms` is how long a draft should take.
-pub view Picture(shot: Shot, draft_ms: F64 = 55.0, ...canvas) {
+pub view Picture(shot: Shot, landmarks: [Landmark] = [], draft_ms: F64 = 55.0, ...canvas) {
   var size: (Size, Size)? = none
+  var type_size = type_pixels
   var finished: Order? = none
   var draft_pixels = 2500.0 * draft_ms
-  live order = @size.map(((width, height)) => Order { shot, width, height })
+  live order =
+    @size.map(((width, height)) => Order { shot, width, height, landmarks, type_size: @type_size })
 
   fn measure(canvas: HTMLCanvasElement) {
     ratio = window.device_pixel_ratio
-    @size = fit(F64(canvas.client_width) * ratio, F64(canvas.client_height) * ratio, most_pixels)
+    (width, height) =
+      fit(F64(canvas.client_width) * ratio, F64(canvas.client_height) * ratio, most_pixels)
+    @size = (width, height)
+
+    // The canvas's pixels may be finer or coarser than the page's.
+    @type_size = type_pixels * F64(width) / F64(max(canvas.client_width, 1))
   }
 
   // Drafts grow or shrink until they take about as long as they're meant to on this device.
@@ -69,4 +80,10 @@ fn show(canvas: HTMLCanvasElement, sheet: OffscreenCanvas, order: Order) {
   if canvas.height != order.height { canvas.height = order.height }
   pen = canvas.get_context("2d") else return
   pen.draw_image(sheet, 0, 0, order.width, order.height)
+
+  // The names go on at full size, so they're sharp even on a draft.
+  Order { shot, width, height, landmarks, type_size } = order
+  for stamp in name_stamps(landmarks, shot, width, height, type_size) {
+    pen.draw_image(stamp.sheet, stamp.x, stamp.y)
+  }
 }

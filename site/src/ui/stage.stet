@@ -49,6 +49,16 @@ pub view Stage() {
         can_zoom_out={viewing.camera.zoom > 1.0}
         on.zoom={viewing.move_globe(0.0, 0.0, value)}
       />
+    } else {
+      <label class="names-switch">
+        <input
+          type="checkbox"
+          role="switch"
+          checked={viewing.has_names}
+          on.change={viewing.show_names(checked)}
+        />
+        "Crater names"
+      </label>
     }
   </section>
 }
@@ -70,6 +80,7 @@ view Viewport(plate: Plate) {
     aria-label="{plate.label} of {making.name} in age {playback.age}"
     tabindex="0"
     shot={viewing.shot_of(plate)}
+    landmarks={if plate is :map { viewing.landmarks } else { [] }}
     on.pointerdown={if is_plain_press(event) { @pointers.press(event) }}
     on.pointermove={
       if @pointers.move(event) is some(motion) { follow(motion, event.width, event.height) }
