@@ -9,7 +9,9 @@ import ../state/making
 import ../state/playback
 import ../state/viewing { Plate }
 import ./darkroom { develop }
-import ./lettering { Lettering }
+import ./lettering { Lettering, name_stamps }
+
+const print_type_size = 40.0
 
 table print_size(plate: Plate) -> (Size, Size) {
   :globe => (2048, 2048)
@@ -40,13 +42,18 @@ action save(plate: Plate) {
 
   // All of this is read before the wait, since the moon may be changed while it's being painted.
   shot = Shot { ..viewing.shot_of(plate), chosen: none }
-  (name, tally) = (making.name, Tally.of(playback.events))
+  (name, tally, landmarks) = (making.name, Tally.of(playback.events), viewing.landmarks)
   time = if playback.is_partway { "During age {playback.age}" } else { "Age {playback.age}" }
   (width, height) = print_size(plate)
 
   sheet = await develop(shot, width, height, () => true) else return
   if plate is :globe {
     add_caption(sheet, name, "{time} of {last_age}, with {tally.in_words()}")
+  }
+
+  pen = sheet.get_context("2d") else return
+  for stamp in name_stamps(landmarks, shot, width, height, print_type_size) {
+    pen.draw_image(stamp.sheet, stamp.x, stamp.y)
   }
 
   png = await sheet.convert_to_blob(type: "image/png") catch _ {

@@ -1,11 +1,11 @@
 import test_tabs { BrowserTab, becomes_true, css, open_tab, wait }
 import ../bitmap { Bitmap }
 import ../driving { BlankLettering, settle }
-import ../moon/samples { steady }
+import ../moon/samples { opening_craters, steady }
 import ../moon/timeline { end_of }
 import ../paint/projection { Camera }
 import ../paint/render { paint_rows }
-import ../paint/shot { Shot }
+import ../paint/shot { Shot, usual_sun }
 
 with test_tabs
 
@@ -220,4 +220,84 @@ test "a caption partway through an age counts only the events so far"
   wait(6s)
   tab.click("Save the portrait")
   expect caption_saved(tab) == ["Manemar", "During age 9 of 24, with 0 cracks and 34 craters"]
+}
+
+fn open_named_map() -> BrowserTab {
+  tab = open_tab("/")
+  tab.click("Flat map")
+  tab.click("Crater names")
+  tab
+}
+
+// The words that are written on a picture as it's saved.
+fn words_saved(tab: BrowserTab, button: Str) -> Text {
+  settle(tab)
+  (words, files) = (Lettering.write.calls.size, tab.downloads().size)
+  tab.click(button)
+  expect becomes_true(30s, () => tab.downloads().size > files)
+  Lettering.write.calls[words..].map(call => call.args.words).join(" ")
+}
+
+test "a map that's saved on a phone has all eight names" with Lettering = BlankLettering {} {
+  set_time_limit(5m)
+  tab = open_named_map()
+  tab.resize(390, 844)
+  tab.click("Awakening")
+  expect words_saved(tab, "Save the flat map")
+    == "Hareda Falian Talera Ynian Liroch Amith Moros Ynuna"
+  expect size_of(tab.downloads()[0].body) == (4096, 2048)
+}
+
+test "with the portrait on the stage, the saved map has names and the saved portrait has none"
+    with Lettering = BlankLettering {} {
+  set_time_limit(5m)
+  tab = open_named_map()
+  tab.click("Portrait")
+  expect words_saved(tab, "Save the portrait")
+    == "Sarus Age 24 of 24, with 193 cracks and 96 craters"
+  expect_saved(tab, Shot { recipe: steady(), framing: :globe(Camera {}, usual_sun) }, bottom: 1800)
+  expect words_saved(tab, "Save the flat map")
+    == "Sarael Agys Cadeda Aran Beleth Ulis Isaine Saruna"
+}
+
+test "once the switch is off again, the map has nothing but ground, on the stage and when saved" {
+  set_time_limit(5m)
+  tab = open_named_map()
+  settle(tab)
+  tab.click("Crater names")
+  shot = Shot { recipe: steady(), framing: :map(0.0) }
+  expect_on_stage(tab, shot)
+  tab.click("Save the flat map")
+  expect_saved(tab, shot)
+  expect tab.address() == "/"
+}
+
+fn is_white(saved: Bitmap, column: Int, row: Int) -> Bool {
+  saved.row(row)[4 * column..][..3].all(level => level == 255)
+}
+
+test "a saved map has its dots and 40 pixel names as they were when the button was pressed" {
+  set_time_limit(5m)
+  tab = open_named_map()
+  tab.click("Ages")  // This has no white of its own.
+  drag_stage(tab, 135.0, 0.0)
+  roll = 360.0 * 135.0 / tab.bounding_box(css(".map")).width
+  tab.click("Save the flat map")
+  tab.type("Age", "3")
+  tab.click("Crater names")
+  expect becomes_true(30s, () => tab.downloads().size > 0)
+  saved = Bitmap.from_png(tab.downloads()[0].body)
+  for (name, north, east) in opening_craters {
+    column = (4095.0 * (east + roll + 180.0).floor_mod(360.0) / 360.0).to_int_clamped()
+    row = (2048.0 * (90.0 - north) / 180.0).to_int_clamped()
+    expect List.filled_by(25, i => i).any(i => is_white(saved, column + i % 5 - 2, row + i / 5 - 2))
+    if name != "Agys" { continue }
+
+    // From the top of its A to the tail of its g, that's over nine tenths of the type's size.
+    lettered = List.filled_by(60, i => row + 14 + i).count(below => {
+      List.filled_by(120, i => column - 60 + i).any(across => is_white(saved, across, below))
+    })
+
+    expect 36 <= lettered <= 40
+  }
 }
