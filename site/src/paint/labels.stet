@@ -8,6 +8,9 @@ const gap_from_dot = 0.3
 const plot_height = 1.25
 pub const outline_width = 0.14
 
+// How many of a map's columns go once round the moon.
+type Columns = Size where it >= 1
+
 // Some whole pixels of a map. Any that are past one side of it come round to the other.
 pub data Plot { left: Int, top: Int, width: Size, height: Size }
 
@@ -21,6 +24,17 @@ pub fn lay_out(
   type_size: F64,
   width_of: fn(Str) -> F64,
 ) -> List<Label> {
+  // No pixel is in two names' plots, even where one comes round from the other side.
+  claim are_apart(result, around: map.width - 1)
+
+  // Each name stays with its own crater's spot.
+  claim every label in result {
+    any mark in landmarks {
+      label.name == mark.name
+        and identical((label.x, label.y), FlatMap { ..map, center: 0.0 }.position_of(mark.spot))
+    }
+  }
+
   unrolled = FlatMap { ..map, center: 0.0 }
   wanted = landmarks.map(mark => label_for(mark, unrolled, type_size, width_of(mark.name)))
   those_that_fit(wanted, around: map.width - 1)
@@ -47,8 +61,42 @@ fn pixels(length: F64) -> Int {
   length.round().to_int() else panic("a length isn't a number")
 }
 
-// `around` is how many columns go once round the moon.
-fn those_that_fit(wanted: [Label], around: Size) -> List<Label> {
+spec fn Plot.covers(self, column: Int, row: Int, around: Columns) -> Bool {
+  @top <= row < @top + @height and (column - @left).floor_mod(around) < @width
+}
+
+spec fn Plot.is_clear_of(self, other: Plot, around: Columns) -> Bool {
+  every column: Int {
+    every row: Int {
+      not (@covers(column, row, around) and other.covers(column, row, around))
+    }
+  }
+}
+
+// Each label in turn is kept, unless it overlaps one that was kept before it.
+spec fn kept(wanted: [Label], around: Columns) -> [Label] {
+  last = wanted.last() else return []
+  earlier = kept(wanted[..wanted.size - 1], around)
+  if earlier.any(other => other.plot.overlaps(last.plot, around)) {
+    earlier
+  } else {
+    earlier + [last]
+  }
+}
+
+spec fn are_apart(labels: [Label], around: Columns) -> Bool {
+  every later in 0..labels.size {
+    every earlier in 0..later { labels[earlier].plot.is_clear_of(labels[later].plot, around) }
+  }
+}
+
+fn those_that_fit(wanted: [Label], around: Columns) -> List<Label> {
+  claim are_apart(result, around)
+  claim identical(result[..], kept(wanted, around))
+  claim every label in result {
+    any given in wanted { identical(given, label) }
+  }
+
   var placed = List<Label>()
   for label in wanted {
     if not placed.any(other => other.plot.overlaps(label.plot, around)) { placed.push(label) }
@@ -57,9 +105,33 @@ fn those_that_fit(wanted: [Label], around: Size) -> List<Label> {
   placed
 }
 
-fn Plot.overlaps(self, other: Plot, around: Size) -> Bool {
+fn Plot.overlaps(self, other: Plot, around: Columns) -> Bool {
+  claim result or @is_clear_of(other, around)
+
+  prove every column: Int {
+    is_step_between(column - @left, column - other.left, around)
+      and is_step_between(column - other.left, column - @left, around)
+  } by {
+    steps_add_up(column - @left, column - other.left, around)
+    steps_add_up(column - other.left, column - @left, around)
+  }
+
   @top < other.top + other.height
     and other.top < @top + @height
     and ((other.left - @left).floor_mod(around) < @width
       or (@left - other.left).floor_mod(around) < other.width)
+}
+
+spec fn is_step_between(far: Int, near: Int, around: Columns) -> Bool {
+  step = far.floor_mod(around) - near.floor_mod(around)
+  step < 0 or (far - near).floor_mod(around) == step
+}
+
+proof fn steps_add_up(far: Int, near: Int, around: Columns) {
+  claim is_step_between(far, near, around)
+
+  spec turns = far.floor_div(around) - near.floor_div(around)
+  spec step = far.floor_mod(around) - near.floor_mod(around)
+  prove far - near == turns * around + step
+  prove step < 0 or (far - near).floor_div(around) == turns
 }
