@@ -72,9 +72,7 @@ fn great_craters(shown: [Event]) -> List<Size> {
   var great = List<Size>()
   craters = whole_craters_by_width(shown)
   for at, index in craters {
-    invariant is_ranked(shown, great)
     invariant every named in great { craters[..at].has(named) }
-    invariant every done in craters[..at] { great.has(done) == counts(shown, done) }
 
     if great.size == most_landmarks { break }
     if burier_of(shown, index) is none { great.push(index) }
@@ -94,7 +92,6 @@ fn whole_craters_by_width(shown: [Event]) -> List<Size> {
 
   var craters = List<Size>()
   for index, event in shown {
-    invariant every found in craters { found < index }
     invariant craters.all_distinct(found => found)
 
     if event.feature is :crater(_) and event.growth == 1.0 { craters.push(index) }

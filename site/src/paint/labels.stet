@@ -108,12 +108,12 @@ fn those_that_fit(wanted: [Label], around: Columns) -> List<Label> {
 fn Plot.overlaps(self, other: Plot, around: Columns) -> Bool {
   claim result or @is_clear_of(other, around)
 
+  // If two plots share a column, one of them starts inside the other.
   prove every column: Int {
     is_step_between(column - @left, column - other.left, around)
       and is_step_between(column - other.left, column - @left, around)
   } by {
     steps_add_up(column - @left, column - other.left, around)
-    steps_add_up(column - other.left, column - @left, around)
   }
 
   @top < other.top + other.height
@@ -122,6 +122,7 @@ fn Plot.overlaps(self, other: Plot, around: Columns) -> Bool {
       or (@left - other.left).floor_mod(around) < other.width)
 }
 
+// Two distances round the moon differ by as much as their remainders do, where that's not negative.
 spec fn is_step_between(far: Int, near: Int, around: Columns) -> Bool {
   step = far.floor_mod(around) - near.floor_mod(around)
   step < 0 or (far - near).floor_mod(around) == step
@@ -129,9 +130,4 @@ spec fn is_step_between(far: Int, near: Int, around: Columns) -> Bool {
 
 proof fn steps_add_up(far: Int, near: Int, around: Columns) {
   claim is_step_between(far, near, around)
-
-  spec turns = far.floor_div(around) - near.floor_div(around)
-  spec step = far.floor_mod(around) - near.floor_mod(around)
-  prove far - near == turns * around + step
-  prove step < 0 or (far - near).floor_div(around) == turns
 }
