@@ -61,6 +61,11 @@ export async function withPage(address, flags, steps) {
   }
 
   async function serveSite(request, response) {
+    if (request.url == "/reset") {
+      await browser.send("Browser.crashGpuProcess");
+      return sleep(100).then(() => response.end());
+    }
+
     const path = request.url.split("?")[0].replace(/^\/$/, "/index.html");
     const body = await readFile(join(process.env.SITE, path)).catch(() => null);
     response.writeHead(body ? 200 : 404, { "content-type": contentTypes[extname(path)] ?? "" });
@@ -142,6 +147,20 @@ async function openPage(browser, folder) {
 
     resetGraphics: () => browser.send("Browser.crashGpuProcess"),
 
+    // Gives the moments at which some steps draw on a canvas or read one. Of each kind of call,
+    // those are the first and the last.
+    async momentsIn(steps) {
+      await page.run(watchCanvases, null);
+      await steps();
+      const counts = await page.run(() => window.watch.counts);
+      return Object.entries(counts).flatMap(([call, count]) => {
+        return [...new Set([1, count])].map(number => `${call} ${number}`);
+      });
+    },
+
+    // Holds the page at one of those moments, and resets the graphics before it goes on.
+    resetAt: moment => page.run(watchCanvases, moment),
+
     // Presses a button that saves a picture. This gives the file, or null if the page says that it
     // couldn't make one.
     async save(button, meanwhile = async () => {}) {
@@ -163,4 +182,28 @@ async function openPage(browser, folder) {
   };
 
   return page;
+}
+
+// This runs in the page.
+function watchCanvases(moment) {
+  const isWatching = "watch" in window;
+  window.watch = { moment, counts: {} };
+  if (isWatching) return;
+  for (const { prototype } of [
+    OffscreenCanvas, OffscreenCanvasRenderingContext2D, CanvasRenderingContext2D,
+  ]) {
+    for (const call of Object.keys(prototype).filter(name => /Image|fillText|Blob/.test(name))) {
+      const original = prototype[call];
+      prototype[call] = function (...args) {
+        watch.counts[call] = (watch.counts[call] ?? 0) + 1;
+        if (watch.moment == `${call} ${watch.counts[call]}`) {
+          const request = new XMLHttpRequest();
+          request.open("POST", "/reset", false);
+          request.send();
+        }
+
+        return original.apply(this, args);
+      };
+    }
+  }
 }
