@@ -10,24 +10,40 @@ const fewest_pixels_per_strip = 15_000
 const most_pixels_per_strip = 60_000
 const most_workers = 8
 
+data Strip { top: Int, pixels: ImageData }
+
 // Gives none if `is_wanted` turns false before the picture is finished.
 pub fn develop(shot: Shot, width: Size, height: Size, is_wanted: fn() -> Bool) -> OffscreenCanvas? {
   workers = navigator.hardware_concurrency.to_int_clamped(1, most_workers)
   strips = min(count_strips(width * height, workers), height)
-  sheet = OffscreenCanvas(width, height)
-  pen = sheet.get_context("2d") else panic("a new canvas has a 2D context")
-  finished = await all_of(List.filled_by(workers, i => i), first => {
+  shares = await all_of(List.filled_by(workers, i => i), first => {
+    var share = List<Strip>()
     for strip in first..strips by workers {
-      if not is_wanted() { return false }
+      if not is_wanted() { return none }
       (top, bottom) = (height * strip / strips, height * (strip + 1) / strips)
       bytes = await paint_strip(shot, width, height, top, bottom)
-      pen.put_image_data(ImageData(Uint8ClampedArray(bytes), width), 0, top)
+      share.push(Strip { top, pixels: ImageData(Uint8ClampedArray(bytes), width) })
     }
 
-    true
+    some(share)
   })
 
-  if finished.has(false) { none } else { sheet }
+  var painted = List<Strip>()
+  for share in shares { painted.extend(try share) }
+
+  // A reset of the browser's graphics wipes every canvas, so the strips wait outside one until now.
+  sheet = OffscreenCanvas(width, height)
+  pen = sheet.get_context("2d") else panic("a new canvas has a 2D context")
+  for strip in painted { pen.put_image_data(strip.pixels, 0, strip.top) }
+  sheet
+}
+
+// Whether a developed sheet still has all of its strips. They're opaque and run right across it, so
+// one column shows any that a reset has wiped.
+pub fn is_whole(sheet: OffscreenCanvas) -> Bool {
+  pen = sheet.get_context("2d") else return false
+  column = pen.get_image_data(0, 0, 1, sheet.height) catch _ { return false }
+  column.data.list().chunks(4).all(pixel => pixel[3] > 0)
 }
 
 fn count_strips(pixels: Int, workers: Int) -> Int {

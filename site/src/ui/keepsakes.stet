@@ -8,7 +8,7 @@ import ../paint/shot { Shot }
 import ../state/making
 import ../state/playback
 import ../state/viewing { Plate }
-import ./darkroom { develop }
+import ./darkroom { develop, is_whole }
 import ./lettering { Lettering, name_stamps }
 
 const print_type_size = 40.0
@@ -56,12 +56,18 @@ action save(plate: Plate) {
     pen.draw_image(stamp.sheet, stamp.x, stamp.y)
   }
 
-  png = await sheet.convert_to_blob(type: "image/png") catch _ {
-    return toasts.show("This browser couldn't make the picture.", kind: :error)
-  }
+  png = await png_of(sheet)
+    else return toasts.show("This browser couldn't make the picture.", kind: :error)
 
   file_name = "{name} {time} {plate.name}.png".lower_ascii().replace(" ", "-")
   Files.download(File([png], file_name, type: "image/png"))
+}
+
+// A browser makes a PNG even of a sheet that a reset of its graphics has just wiped. The sheet is
+// checked afterward, since a reset can come at any moment.
+fn png_of(sheet: OffscreenCanvas) -> Blob? {
+  png = await sheet.convert_to_blob(type: "image/png") catch _ { return none }
+  if is_whole(sheet) { png } else { none }
 }
 
 fn add_caption(sheet: OffscreenCanvas, title: Str, detail: Str) {
