@@ -1,0 +1,38 @@
+#!/usr/bin/env node
+// After a reset of the graphics, both pictures come back by themselves, whole and as they were.
+import assert from "node:assert";
+import { setTimeout as sleep } from "node:timers/promises";
+import { withPage } from "./support/chromium.mjs";
+
+// A checksum of each picture's pixels.
+function picturesOn(page) {
+  return page.run(() => Promise.all([...document.querySelectorAll("canvas")].map(async canvas => {
+    const bytes = new TextEncoder().encode(canvas.toDataURL());
+    return new Uint32Array(await crypto.subtle.digest("SHA-1", bytes)).join();
+  })));
+}
+
+async function expectBack(page, pictures, cause) {
+  await sleep(300);  // The page hears of a reset a moment after it happens.
+  await page.settle();
+  assert.deepEqual(await picturesOn(page), pictures, `A picture was lost by ${cause}.`);
+}
+
+await withPage("/", [], async page => {
+  await page.run(() => {
+    const slider = document.querySelector("[aria-label=Age]");
+    slider.value = 12;
+    slider.dispatchEvent(new Event("input", { bubbles: true }));
+  });
+  for (const control of ["Flat map", "Ages", "Crater names"]) await page.click(control);
+  await page.run(() => document.querySelector(".chronicle li button").click());
+  await sleep(1000);  // The small globe turns to the scar.
+  await page.settle();
+  const pictures = await picturesOn(page);
+  const story = await page.texts(".chronicle");
+  assert.match(story[0], /in age 12.*Watch it happen/);
+
+  await page.resetGraphics();
+  await expectBack(page, pictures, "a reset with the page idle");
+  assert.deepEqual(await page.texts(".chronicle"), story);
+});
