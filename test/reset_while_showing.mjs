@@ -2,7 +2,7 @@
 // After a reset of the graphics, both pictures come back by themselves, whole and as they were.
 import assert from "node:assert";
 import { setTimeout as sleep } from "node:timers/promises";
-import { withPage } from "./support/chromium.mjs";
+import { gpuFlags, withPage } from "./support/chromium.mjs";
 
 // A checksum of each picture's pixels.
 function picturesOn(page) {
@@ -12,13 +12,15 @@ function picturesOn(page) {
   })));
 }
 
+const lost = [];
+
 async function expectBack(page, pictures, cause) {
   await sleep(300);  // The page hears of a reset a moment after it happens.
   await page.settle();
-  assert.deepEqual(await picturesOn(page), pictures, `A picture was lost by ${cause}.`);
+  if (`${await picturesOn(page)}` != `${pictures}`) lost.push(cause);
 }
 
-await withPage("/", [], async page => {
+async function checkResets(page) {
   await page.run(() => {
     const slider = document.querySelector("[aria-label=Age]");
     slider.value = 12;
@@ -34,5 +36,29 @@ await withPage("/", [], async page => {
 
   await page.resetGraphics();
   await expectBack(page, pictures, "a reset with the page idle");
+
+  // Swapping the pictures paints both of them afresh, on new canvases.
+  const show = plate => page.click(plate).then(page.settle);
+  await show("Portrait");
+  const moments = await page.momentsIn(() => show("Flat map"));
+  assert(moments.length >= 5, `Only ${moments} were found.`);
+  for (const moment of moments) {
+    await page.resetAt(null);
+    await show("Portrait");
+    await page.resetAt(moment);
+    await show("Flat map");
+    await expectBack(page, pictures, `a reset at ${moment}`);
+  }
+
+  for (const gap of [250, 600]) {
+    await page.resetGraphics();
+    await sleep(gap);
+    await page.resetGraphics();
+    await expectBack(page, pictures, `two resets ${gap} ms apart`);
+  }
+
   assert.deepEqual(await page.texts(".chronicle"), story);
-});
+}
+
+for (const flags of [[], gpuFlags]) await withPage("/", flags, checkResets);
+assert.deepEqual(lost, []);

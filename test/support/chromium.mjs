@@ -18,15 +18,17 @@ const contentTypes = {
   ".wasm": "application/wasm",
 };
 
-// These put every canvas on a GPU that's drawn in software, and keep it there after any number of
-// resets. Otherwise a reset spares the canvases that aren't on the page.
+// Without the last of these, Chromium quits after a few resets.
+const usualFlags = ["--headless", "--remote-debugging-pipe", "--disable-gpu-process-crash-limit"];
+
+// These put every canvas on a GPU that's drawn in software. Otherwise a reset spares the canvases
+// that aren't on the page.
 export const gpuFlags = [
   "--enable-gpu",
   "--use-angle=swiftshader",
   "--ignore-gpu-blocklist",
   "--enable-gpu-rasterization",
   "--enable-unsafe-swiftshader",
-  "--disable-gpu-process-crash-limit",
 ];
 
 export async function until(what, condition) {
@@ -77,10 +79,10 @@ function launch(flags) {
   const sandbox = process.env.STET_NO_BROWSER_SANDBOX == "1" ? ["--no-sandbox"] : [];
   const child = spawn(
     process.env.CHROME_PATH ?? process.env.CHROME ?? "chromium",
-    ["--headless", "--remote-debugging-pipe", ...sandbox, ...flags],
+    [...usualFlags, ...sandbox, ...flags],
     { stdio: ["ignore", "ignore", "ignore", "pipe", "pipe"] },
   );
-  child.on("exit", code => assert(!code, `Chromium stopped with code ${code}.`));
+  child.on("exit", (code, signal) => assert(code === 0, `Chromium stopped: ${code ?? signal}.`));
 
   const replies = new Map();
   const downloads = [];
