@@ -46,6 +46,9 @@ pub view Picture(shot: Shot, landmarks: [Landmark] = [], draft_ms: F64 = 55.0, .
 
   fn keep_painted(canvas: HTMLCanvasElement) {
     ResizeObserver(_ => measure(canvas)).observe(canvas)
+
+    // After a reset of the browser's graphics, the canvas comes back empty.
+    canvas.on("contextrestored", _ => @finished = none)
     loop {
       await until @order != @finished
       wanted = @order else continue
