@@ -29,18 +29,51 @@ test "a mangled link keeps the parts that make sense" {
   expect tab.texts(css("[aria-label=Forces] .reading")) == ["75 ppm", "4 per age", "40° per age"]
 }
 
+const warning = "Part of this link couldn't be read."
+
+test "a link that has picked up a period says so, until its drift is set" {
+  set_time_limit(120s)
+  tab = open_tab("/?moon=77&strain=100&impacts=1&drift=32.")
+  expect moon_shown(tab)
+    == ["100 ppm", "1 per age", "16° per age", "Morion 231 cracks and 24 craters"]
+  expect tab.is_visible(warning)
+  tab.type("Shell drift", "32")
+  expect tab.is_visible("223 cracks and 24 craters") and not tab.is_visible(warning)
+}
+
+test "a number that's unreadable or out of range gives the opening moon, and a warning" {
+  set_time_limit(120s)
+  tab = open_tab("/")
+  opening = moon_shown(tab)
+  expect not tab.is_visible(warning)
+  for query in ["moon=1000000", "moon=abc", "strain=101", "impacts=13", "drift=41", "drift=%FF%Z"] {
+    tab.visit("/?{query}")
+    expect moon_shown(tab) == opening and tab.is_visible(warning)
+  }
+}
+
+test "an empty value, a stranger's key and the largest numbers give no warning" {
+  set_time_limit(120s)
+  tab = open_tab("/?moon=999999&strain=0&impacts=12&drift=40")
+  expect moon_shown(tab)[3] == "Aduin 0 cracks and 288 craters" and not tab.is_visible(warning)
+  for query in ["moon=77&drift=", "moon=77&utm_source=x", "moon=%377#?drift=x"] {
+    tab.visit("/?{query}")
+    expect moon_shown(tab)[3] == "Morion 178 cracks and 96 craters" and not tab.is_visible(warning)
+  }
+}
+
 test "a link's bad eras are left out, and the page says so until the link is replaced" {
   set_time_limit(120s)
   first = "/?moon=6&strain=75&impacts=4&drift=16"
   tab = open_tab("{first}&eras=9-100-1-32_5-50-2-2_12-101-0-0_15-60_20-30-0-0")
-  expect tab.is_visible("Part of this link couldn't be read.")
+  expect tab.is_visible(warning)
   expect tab.is_visible("181 cracks and 43 craters")
   tab.click("Copy a link to this moon")
   expect (tab.copied() else "").ends_with("{first}&eras=9-100-1-32_20-30-0-0")
   tab.click("Another moon")
   wait(1s)
   expect tab.address().ends_with("&strain=75&impacts=4&drift=16&eras=9-100-1-32_20-30-0-0")
-  expect not tab.is_visible("Part of this link couldn't be read.")
+  expect not tab.is_visible(warning)
 }
 
 test "a preset sets the forces, and another moon keeps them" {
