@@ -1,9 +1,47 @@
-// How a link spells the eras after the first, as in "9-65-3-12_17-30-1-0".
+// How a link is read, and how it spells the eras after the first, as in "9-65-3-12_17-30-1-0".
+import url { Param }
 import ./eras { Era, EraAge, Eras }
-import ./recipe { Drift, Forces, Impacts, Strain }
+import ./recipe { Drift, Forces, Impacts, Recipe, Seed, Strain }
+
+// `is_whole` is false if the link gives a value that couldn't be used.
+pub data Link { seed: Seed, eras: Eras, is_whole: Bool }
 
 // `is_whole` is false if any entry was left out.
-pub data Reading { eras: Eras, is_whole: Bool }
+data Reading { eras: Eras, is_whole: Bool }
+
+// A number that's missing, unreadable or out of range gets its usual value.
+pub fn read_link(params: [Param]) -> Link {
+  // Unless there's a warning, each number that the link gives is the one that the moon has.
+  spec forces = result.eras.all[0].forces
+  claim every param in params {
+    if result.is_whole and not param.value.is_empty() {
+      match param.name {
+        "moon" => param.value.to_int() == result.seed
+        "strain" => param.value.to_int() == forces.strain
+        "impacts" => param.value.to_int() == forces.impacts
+        "drift" => param.value.to_int() == forces.drift
+        else => true
+      }
+    }
+  }
+
+  usual = Forces {}
+  seed = Seed.of(number_of(params, "moon")) else Recipe {}.seed
+  first = Forces {
+    strain: Strain.of(number_of(params, "strain")) else usual.strain,
+    impacts: Impacts.of(number_of(params, "impacts")) else usual.impacts,
+    drift: Drift.of(number_of(params, "drift")) else usual.drift,
+  }
+
+  reading = read_eras(first, value_of(params, "eras"))
+  Link { seed, eras: reading.eras, is_whole: reading.is_whole }
+}
+
+fn value_of(params: [Param], key: Str) -> Text {
+  params.first_where(param => param.name == key)?.value else ""
+}
+
+fn number_of(params: [Param], key: Str) -> Int { value_of(params, key).to_int() else -1 }
 
 pub fn spell_later_eras(eras: Eras) -> Text { eras.all[1..].map(spell_era).join("_") }
 
@@ -11,7 +49,7 @@ fn spell_era(era: Era) -> Text {
   "{era.start}-{era.forces.strain}-{era.forces.impacts}-{era.forces.drift}"
 }
 
-pub fn read_eras(first: Forces, later: Str) -> Reading {
+fn read_eras(first: Forces, later: Str) -> Reading {
   var eras = Eras(first), is_whole = true
   if later.is_empty() { return Reading { eras, is_whole } }
   for entry in later.split('_') {

@@ -44,3 +44,62 @@ test "any eras read back from their link" (first: Forces, later: List<Era>) {
 
   expect read_eras(first, spell_later_eras(eras)) == Reading { eras, is_whole: true }
 }
+
+fn link_of(query: Str) -> Link { read_link(url.parse_query(query)) }
+
+type Damage = intact | missing | empty | period | spaced | word | negative | too_large | huge
+
+// What a link says for one key, and the number that should come of it.
+fn spelled(key: Str, number: Int, damage: Damage, most: Int, usual: Int) -> (Text, Int) {
+  match damage {
+    :intact => ("{key}={number}", number)
+    :missing => ("{key}s={number}.", usual)
+    :empty => ("{key}=", usual)
+    :period => ("{key}={number}.", usual)
+    :spaced => ("{key}={number}%20", usual)
+    :word => ("{key}=x{number}", usual)
+    :negative => ("{key}={-1 - number}", usual)
+    :too_large => ("{key}={most + 1 + number}", usual)
+    :huge => ("{key}=99999999999999999999{number}", usual)
+  }
+}
+
+test "whichever number is damaged, it gets its usual value, and only a lost value is warned of" (
+  seed: Seed,
+  forces: Forces,
+) {
+  (damaged, damage) = (each(0..4), each(Damage.all))
+  var parts = List<(Text, Int)>()
+  for i, (key, number, most, usual) in [
+    ("moon", Int(seed), 999_999, 6),
+    ("strain", Int(forces.strain), 100, 75),
+    ("impacts", Int(forces.impacts), 12, 4),
+    ("drift", Int(forces.drift), 40, 16),
+  ] {
+    parts.push(spelled(key, number, if i == damaged { damage } else { :intact }, most, usual))
+  }
+
+  link = link_of(parts.map(part => part.0).join("&") + "&eras=9-65-3-12")
+  Forces { strain, impacts, drift } = link.eras.all[0].forces
+  expect [Int(link.seed), strain, impacts, drift][..] == parts.map(part => part.1)
+  expect spell_later_eras(link.eras) == "9-65-3-12"
+  expect link.is_whole == (damage is :intact | :missing | :empty)
+}
+
+test "a key that's repeated keeps its first value, and another value is warned of" {
+  for (query, repeat, is_whole) in [
+    ("moon=77", "moon=77", true),
+    ("moon=77", "moon=", true),
+    ("moon=77", "moon=78", false),
+    ("moon=77", "moon=abc", false),
+    ("drift=", "drift=32", false),
+    ("eras=9-65-3-12", "eras=9-65-3-12", true),
+    ("eras=9-65-3-12", "eras=17-30-1-0", false),
+  ] {
+    expect link_of("{query}&{repeat}") == Link { ..link_of(query), is_whole }
+  }
+}
+
+test "a number with a sign or leading zeros is read" {
+  expect link_of("moon=%2B077&drift=-0") == link_of("moon=77&drift=0")
+}

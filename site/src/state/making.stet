@@ -1,18 +1,18 @@
 // The moon that's being made. Its number and eras are kept only in the address, so a link shows the
 // same moon, and Back undoes any change to it.
 import router
+import url
 import ../moon/eras { Eras }
 import ../moon/history { History }
-import ../moon/link { read_eras, spell_later_eras }
+import ../moon/link { read_link, spell_later_eras }
 import ../moon/names { moon_name }
-import ../moon/recipe { Drift, Forces, Impacts, Recipe, Seed, Strain, seed_count }
+import ../moon/recipe { Forces, Seed, seed_count }
 
-// Anything that's missing or out of range gets its usual value.
-live seed = Seed.of(number_in_address("moon")) else Recipe {}.seed
-live reading = read_eras(forces_in_address(), router.query("eras") else "")
+live linked = read_link(url.parse_query(query_of(router.url)))
+live seed = @linked.seed
 
-pub live eras = @reading.eras
-pub live is_link_whole = @reading.is_whole
+pub live eras = @linked.eras
+pub live is_link_whole = @linked.is_whole
 pub live recipe = @eras.recipe(@seed)
 pub live history = History.grow(@recipe)
 pub live address = address_of(@seed, @eras)
@@ -28,16 +28,8 @@ pub fn reseed() {
   router.step(address_of((@seed + 1 + Random.below(seed_count - 1)) % seed_count, @eras))
 }
 
-fn forces_in_address() -> Forces {
-  usual = Forces {}
-  Forces {
-    strain: Strain.of(number_in_address("strain")) else usual.strain,
-    impacts: Impacts.of(number_in_address("impacts")) else usual.impacts,
-    drift: Drift.of(number_in_address("drift")) else usual.drift,
-  }
-}
-
-fn number_in_address(key: Str) -> Int { router.query(key)?.to_int() else -1 }
+// router.query would give only the first value of a key that's repeated.
+fn query_of(path: Str) -> Str { path.cut('#').0.cut('?').1 else "" }
 
 fn address_of(moon: Seed, shown: Eras) -> Href {
   Forces { strain, impacts, drift } = shown.all[0].forces
