@@ -33,8 +33,23 @@ pub fn read_link(params: [Param]) -> Link {
     drift: Drift.of(number_of(params, "drift")) else usual.drift,
   }
 
-  reading = read_eras(first, value_of(params, "eras"))
-  Link { seed, eras: reading.eras, is_whole: reading.is_whole }
+  later = value_of(params, "eras")
+  reading = read_eras(first, later)
+  is_whole = reading.is_whole and params.all(param => is_used(param, seed, first, later))
+  Link { seed, eras: reading.eras, is_whole }
+}
+
+fn is_used(param: Param, seed: Seed, first: Forces, later: Str) -> Bool {
+  number = param.value.to_int()
+  match param.name {
+    _ if param.value.is_empty() => true
+    "moon" => number == seed
+    "strain" => number == first.strain
+    "impacts" => number == first.impacts
+    "drift" => number == first.drift
+    "eras" => param.value == later
+    else => true
+  }
 }
 
 fn value_of(params: [Param], key: Str) -> Text {
