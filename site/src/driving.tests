@@ -28,6 +28,21 @@ pub fn column_on_stage(tab: BrowserTab, x: F64) -> List<TestColor> {
   List.filled_by(9, row => color_on_stage(tab, x, F64(row + 1) / 10.0))
 }
 
+// Where a place is on the stage's map, when that has the longitude `center` in its middle.
+pub fn position_of(tab: BrowserTab, north: F64, east: F64, center: F64 = 0.0) -> (F64, F64) {
+  box = tab.bounding_box(css(".map"))
+  part = (east - center + 180.0).floor_mod(360.0) / 360.0
+  (0.5 + (box.width - 1.0) * part, box.height * (90.0 - north) / 180.0)
+}
+
+// Clicks the stage's picture, and gives the heading of the story that's then open.
+pub fn story_at(tab: BrowserTab, x: F64, y: F64) -> Text {
+  tab.point_at(css(".frame canvas"), x, y)
+  tab.pointer_down()
+  tab.pointer_up()
+  tab.texts(css(".chronicle hgroup")).join("")
+}
+
 // Points round the rim of a slider's 16px handle at both ends, where `y` is the handle's middle.
 // A part that's clipped can't be pointed at, so this then fails.
 pub fn point_round_handle(tab: BrowserTab, slider: Str, y: F64) {

@@ -1,5 +1,5 @@
 import test_tabs { BrowserTab, css, open_tab, role, wait }
-import ../driving { BlankLettering, settle }
+import ../driving { BlankLettering, position_of, settle, story_at }
 import ../moon/samples { opening_craters }
 
 with test_tabs
@@ -32,13 +32,6 @@ fn names_after(tab: BrowserTab, step: fn()) -> Text {
   }
 
   names.join(" ")
-}
-
-// Where a place is on the stage's map, when that has the longitude `center` in its middle.
-fn position_of(tab: BrowserTab, north: F64, east: F64, center: F64 = 0.0) -> (F64, F64) {
-  box = tab.bounding_box(css(".map"))
-  part = (east - center + 180.0).floor_mod(360.0) / 360.0
-  (0.5 + (box.width - 1.0) * part, box.height * (90.0 - north) / 180.0)
 }
 
 // In natural colors, even a dark crack has more red than this.
@@ -104,6 +97,20 @@ test "a click on Agys's dot opens its story" {
   tab.pointer_down()
   tab.pointer_up()
   expect tab.texts(css(".chronicle hgroup")) == ["Agys Crater Event 274 of 289, in age 23"]
+}
+
+test "a click anywhere on Beleth's dot opens its story, though Liris Ridge is under it" {
+  set_time_limit(120s)
+  tab = open_map()
+  (x, y) = position_of(tab, 21.5, 103.7)
+  expect story_at(tab, x, y) == "Liris Ridge Event 221 of 289, in age 18"
+  tab.click("Crater names")
+  for (right, down) in [
+    (0, 0), (3, 0), (-3, 0), (0, 3), (0, -3), (2, 2), (2, -2), (-2, 2), (-2, -2),
+  ] {
+    expect story_at(tab, x + F64(right), y + F64(down))
+      == "Beleth Crater Event 184 of 289, in age 15"
+  }
 }
 
 test "the names are those of the age and the moon that are shown"

@@ -1,5 +1,5 @@
 import test_tabs { BrowserTab, css, open_tab }
-import ../driving { color_on_stage, column_on_stage, open_moon }
+import ../driving { color_on_stage, column_on_stage, open_moon, position_of, story_at }
 
 with test_tabs
 
@@ -109,6 +109,24 @@ test "a drag turns the globe, and stops doing so when it's interrupted" {
   turned = column_on_stage(tab, 0.5)
   tab.point_at(css(".globe"), 200.0, 200.0)
   expect turned != before and column_on_stage(tab, 0.5) == turned
+}
+
+test "a click or a tap on Aden Ridge opens it where it crosses Saruna Crater" {
+  set_time_limit(120s)
+  aden = "Aden Ridge Event 249 of 289, in age 21"
+  tab = open_tab("/")
+  tab.resize(1440, 900)
+  tab.click("Flat map")
+  (x, y) = position_of(tab, 17.0, 46.0)
+  for down in [0.0, -1.0, 1.0] { expect story_at(tab, x, y + down) == aden }
+  (clear_x, clear_y) = position_of(tab, 25.0, 43.0)
+  expect story_at(tab, clear_x, clear_y) == "Saruna Crater Event 99 of 289, in age 8"
+
+  tab.resize(390, 844)
+  (tap_x, tap_y) = position_of(tab, 17.0, 46.0)
+  tab.finger_down(css(".map"), tap_x, tap_y)
+  tab.finger_up()
+  expect tab.texts(css(".chronicle hgroup")) == [aden]
 }
 
 test "each lens recolors the stage, and shows its key" {
