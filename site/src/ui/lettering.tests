@@ -1,6 +1,10 @@
 import test_tabs { BrowserTab, css, open_tab, role, wait }
 import ../driving { BlankLettering, position_of, settle, story_at }
+import ../moon/eras { Life }
+import ../moon/history { History }
+import ../moon/landmarks { Landmark, landmarks_among }
 import ../moon/samples { opening_craters }
+import ../moon/sphere { latitude_of, longitude_of }
 
 with test_tabs
 
@@ -110,6 +114,38 @@ test "a click anywhere on Beleth's dot opens its story, though Liris Ridge is un
   ] {
     expect story_at(tab, x + F64(right), y + F64(down))
       == "Beleth Crater Event 184 of 289, in age 15"
+  }
+}
+
+// The stories that clicks open in the middle of a crater's dot and round its rim.
+fn stories_round(tab: BrowserTab, landmark: Landmark, center: F64) -> List<Text> {
+  (north, east) = (latitude_of(landmark.spot), longitude_of(landmark.spot))
+  (x, y) = position_of(tab, north, east, center: center)
+  around = tab.bounding_box(css(".map")).width - 1.0
+  [(0.0, 0.0), (3.0, 0.0), (-3.0, 0.0), (0.0, 3.0), (0.0, -3.0)].map(((right, down)) => {
+    story_at(tab, (x + right).floor_mod(around), y + down)
+  })
+}
+
+test "every dot opens its crater, even across the map's edge, and one that's left out does nothing" {
+  set_time_limit(5m)
+  landmarks = landmarks_among(History.grow(Life.awakening.eras().recipe(6)).events, 6)
+  tab = open_map(width: 390, height: 844, pixel_ratio: each(1.0, 3.0))
+  tab.click("Awakening")
+
+  // This puts the first dot on the edge.
+  center = (longitude_of(landmarks[0].spot) + 180.0).floor_mod(360.0)
+  roll_to(tab, center)
+  left_out = landmarks.filter(landmark => landmark.name is "Amith" | "Ynuna")
+  unnamed = left_out.map(landmark => stories_round(tab, landmark, center))
+  tab.click("Crater names")
+  settle(tab)
+  expect left_out.size == 2
+  expect left_out.map(landmark => stories_round(tab, landmark, center)) == unnamed
+  for landmark in landmarks.filter(landmark => not left_out.has(landmark)) {
+    for story in stories_round(tab, landmark, center) {
+      expect story.starts_with("{landmark.name} Crater")
+    }
   }
 }
 

@@ -4,18 +4,15 @@ import extra/gestures { Motion }
 import extra/zoomable/buttons
 import widgets/tabs
 import widgets/toasts
-import ../moon/sphere { Vector }
 import ../moon/story { longitude_in_words }
-import ../moon/strata { maker_near }
 import ../moon/tally { Tally }
-import ../paint/projection { Camera, FlatMap, Globe, most_zoom }
+import ../paint/pointing { Frame }
+import ../paint/projection { Camera, most_zoom }
 import ../state/choosing
 import ../state/making
 import ../state/playback
 import ../state/viewing { Plate }
 import ./picture { Picture }
-
-const tolerance_pixels = 8.0
 
 pub view Stage() {
   <section
@@ -107,23 +104,12 @@ fn choose_in_middle() {
 
 fn choose_at(x: F64, y: F64, width: F64, height: F64) {
   choosing.clear()
-  (place, pixel_size) = ground_under(x, y, width, height) else return
-  match maker_near(playback.events, place, tolerance_pixels * pixel_size) {
-    some(index) => choosing.choose(index)
-    none => toasts.show("That's the original shell, older than every scar.", duration: 3s)
+  frame = Frame { framing: viewing.shot_of(viewing.plate).framing, width, height }
+  match frame.target_at(playback.events, x, y) {
+    :scar(index) => choosing.choose(index)
+    :shell => toasts.show("That's the original shell, older than every scar.", duration: 3s)
+    :sky => {}
   }
-}
-
-// The ground that's pointed at, and the size of a pixel there. It's none in the sky.
-fn ground_under(x: F64, y: F64, width: F64, height: F64) -> (Vector, F64)? {
-  if viewing.plate is :globe {
-    globe = Globe(viewing.camera, width, height)
-    return (try globe.ground_at(x, y), 1.0 / globe.radius)
-  }
-
-  (columns, rows) = (width.to_int_clamped(2), height.to_int_clamped(1))
-  map = FlatMap { center: viewing.map_center, width: columns, height: rows }
-  (map.ground_at(x.to_int_clamped(0, columns - 1), y.to_int_clamped(0, rows - 1)), map.pixel_size())
 }
 
 fn follow(motion: Motion, width: F64, height: F64) {
