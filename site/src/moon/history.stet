@@ -28,6 +28,8 @@ pub fn Event.origin(self) -> Vector {
   }
 }
 
+pub fn Event.is_ridge(self) -> Bool { @feature is :crack(crack) and not crack.is_band() }
+
 spec fn obeys_tide(feature: Feature, tide: Tide) -> Bool {
   :crack(crack) = feature else return true
   stretch = tide.stretch_at(crack.chart.center)
