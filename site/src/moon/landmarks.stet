@@ -9,8 +9,8 @@ import ./strata { carried }
 
 const most_landmarks = 8
 
-// `spot` is where the crater struck, wherever cracks have since carried that.
-pub data Landmark { name: Text, spot: Vector }
+// `index` is the crater's event, and `spot` is where it struck, wherever cracks have carried that.
+pub data Landmark { index: Size, name: Text, spot: Vector }
 
 // The widest craters that are whole and still have their spots, from the widest down.
 pub fn landmarks_among(shown: [Event], seed: Seed) -> List<Landmark> {
@@ -24,12 +24,13 @@ pub fn landmarks_among(shown: [Event], seed: Seed) -> List<Landmark> {
   }
 
   great_craters(shown).map(index => {
-    Landmark { name: short_name(seed, index), spot: origin_now(shown, index) }
+    Landmark { index, name: short_name(seed, index), spot: origin_now(shown, index) }
   })
 }
 
 spec fn Landmark.marks(self, shown: [Event], index: Size, seed: Seed) -> Bool {
-  @name == short_name(seed, index)
+  @index == index
+    and @name == short_name(seed, index)
     and identical(@spot, carried(shown[index + 1..], shown[index].origin()))
 }
 

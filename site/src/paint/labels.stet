@@ -7,6 +7,7 @@ import ./projection { FlatMap }
 const gap_from_dot = 0.3
 const plot_height = 1.25
 pub const outline_width = 0.14
+pub const dot_radius = 0.17
 
 // How many of a map's columns go once round the moon.
 type Columns = Size where it >= 1
@@ -14,8 +15,8 @@ type Columns = Size where it >= 1
 // Some whole pixels of a map. Any that are past one side of it come round to the other.
 pub data Plot { left: Int, top: Int, width: Size, height: Size }
 
-// The dot is at `x` and `y`, and the name fills `plot`.
-pub data Label { name: Text, x: F64, y: F64, plot: Plot }
+// The dot is at `x` and `y`, and the name fills `plot`. `index` is the crater's event.
+pub data Label { index: Size, name: Text, x: F64, y: F64, plot: Plot }
 
 // `width_of` measures a name in type of that size.
 pub fn lay_out(
@@ -30,7 +31,7 @@ pub fn lay_out(
   // Each name stays with its own crater's spot.
   claim every label in result {
     any mark in landmarks {
-      label.name == mark.name
+      (label.index, label.name) == (mark.index, mark.name)
         and identical((label.x, label.y), FlatMap { ..map, center: 0.0 }.position_of(mark.spot))
     }
   }
@@ -46,6 +47,21 @@ pub fn shifts_on(map: FlatMap) -> List<F64> {
   [-360.0, 0.0, 360.0].map(turn => F64(map.width - 1) * (turn - map.center) / 360.0)
 }
 
+// The crater whose dot, with its outline, reaches into a pixel. Later dots lie over earlier ones.
+pub fn dot_on(labels: [Label], map: FlatMap, type_size: F64, column: Int, row: Int) -> Size? {
+  labels.last_where(label => {
+    shifts_on(map).any(shift => {
+      gap_to(column, label.x + shift).hypot(gap_to(row, label.y))
+        < (dot_radius + outline_width) * type_size
+    })
+  })?.index
+}
+
+// How far a position is from a column or a row of pixels.
+fn gap_to(line: Int, position: F64) -> F64 {
+  (position - position.clamp(F64(line), F64(line) + 1.0)).abs()
+}
+
 fn label_for(landmark: Landmark, map: FlatMap, type_size: F64, name_width: F64) -> Label {
   (x, y) = map.position_of(landmark.spot)
   half_width = pixels((name_width / 2.0 + outline_width * type_size).ceil())
@@ -54,7 +70,7 @@ fn label_for(landmark: Landmark, map: FlatMap, type_size: F64, name_width: F64) 
   above = pixels(y - gap_from_dot * type_size) - height
   top = if below + height <= map.height { below } else { above }
   plot = Plot { left: pixels(x) - half_width, top, width: 2 * half_width, height }
-  Label { name: landmark.name, x, y, plot }
+  Label { index: landmark.index, name: landmark.name, x, y, plot }
 }
 
 fn pixels(length: F64) -> Int {

@@ -5,7 +5,11 @@ const chart = FlatMap { center: 0.0, width: 721, height: 360 }
 
 // In 20 pixel type with 10 for each letter, a name of four letters has a plot of 46 by 25.
 fn labels_at(places: [(Str, F64, F64)], map: FlatMap = chart) -> List<Label> {
-  landmarks = places.map(((name, north, east)) => Landmark { name, spot: point_at(north, east) })
+  landmarks = List.filled_by(places.size, index => {
+    (name, north, east) = places[index]
+    Landmark { index, name, spot: point_at(north, east) }
+  })
+
   lay_out(landmarks, map, 20.0, name => 10.0 * F64(name.size))
 }
 
@@ -40,6 +44,15 @@ test "names don't overlap across the map's edges" {
   side = each(1.0, -1.0)
   expect names_at([("Agys", 0.0, side * 170.0), ("Ulis", 0.0, side * -170.0)]) == "Agys"
   expect names_at([("Agys", 0.0, side * 168.0), ("Ulis", 0.0, side * -168.0)]) == "Agys Ulis"
+}
+
+test "a dot takes just the pixels that it reaches, and the upper of two takes those that they share" {
+  // These are at 241 across, and 329 and 333 down. With their outlines, they have a radius of 6.2.
+  labels = labels_at([("Agys", -74.5, -59.75), ("Ulis", -76.5, -59.75)])
+  expect [233, 234, 247, 248].map(column => dot_on(labels, chart, 20.0, column, 333))
+    == [none, 1, 1, none]
+  expect [321, 322, 325, 326, 339, 340].map(row => dot_on(labels, chart, 20.0, 241, row))
+    == [none, 0, 0, 1, 1, none]
 }
 
 type Degrees = Int where -180 <= it < 180

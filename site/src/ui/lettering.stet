@@ -2,12 +2,11 @@
 import browser
 import math { tau }
 import ../moon/landmarks { Landmark }
-import ../paint/labels { Label, lay_out, outline_width, shifts_on }
+import ../paint/labels { Label, dot_radius, lay_out, outline_width, shifts_on }
 import ../paint/projection { FlatMap }
 import ../paint/shot { Shot }
 
-// These are parts of the type's size.
-const dot_radius = 0.17
+// This is a part of the type's size.
 const baseline_depth = 0.9
 
 // Words are written through a port, so that a test can read them.
@@ -38,12 +37,11 @@ pub fn name_stamps(
   :map(center) = shot.framing else return []
   if landmarks.is_empty() { return [] }
   map = FlatMap { center, width, height }
-  ruler = pen_for(OffscreenCanvas(1, 1), type_size)
   dot = draw_dot(type_size)
   middle = F64(dot.width) / 2.0
 
   var names = List<Stamp>(), dots = List<Stamp>()
-  for label in lay_out(landmarks, map, type_size, name => ruler.measure_text(name).width) {
+  for label in labels_on(map, landmarks, type_size) {
     sheet = draw_name(label, type_size)
     for shift in shifts_on(map) {
       // Lettering would blur if it fell between pixels.
@@ -59,6 +57,12 @@ pub fn name_stamps(
 
   // The dots go on last, so that no other crater's name can hide one.
   names + dots
+}
+
+// The names that fit on a map, as this browser measures them.
+pub fn labels_on(map: FlatMap, landmarks: [Landmark], type_size: F64) -> List<Label> {
+  ruler = pen_for(OffscreenCanvas(1, 1), type_size)
+  lay_out(landmarks, map, type_size, name => ruler.measure_text(name).width)
 }
 
 // White with a dark outline shows on any ground.

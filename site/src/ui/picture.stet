@@ -2,9 +2,11 @@
 // once the changes stop.
 import browser
 import ../moon/landmarks { Landmark }
+import ../paint/labels { dot_on }
+import ../paint/projection { FlatMap }
 import ../paint/shot { Shot }
 import ./darkroom { develop }
-import ./lettering { name_stamps }
+import ./lettering { labels_on, name_stamps }
 
 const most_pixels = 3_500_000.0
 const fewest_draft_pixels = 14_000.0
@@ -29,9 +31,7 @@ pub view Picture(shot: Shot, landmarks: [Landmark] = [], draft_ms: F64 = 55.0, .
     (width, height) =
       fit(F64(canvas.client_width) * ratio, F64(canvas.client_height) * ratio, most_pixels)
     @size = (width, height)
-
-    // The canvas's pixels may be finer or coarser than the page's.
-    @type_size = type_pixels * F64(width) / F64(max(canvas.client_width, 1))
+    @type_size = type_size_on(canvas, width)
   }
 
   // Drafts grow or shrink until they take about as long as they're meant to on this device.
@@ -67,6 +67,28 @@ pub view Picture(shot: Shot, landmarks: [Landmark] = [], draft_ms: F64 = 55.0, .
     on.mount={await keep_painted(element)}
     ...
   ></canvas>
+}
+
+// The canvas's pixels may be finer or coarser than the page's.
+fn type_size_on(canvas: HTMLCanvasElement, width: Size) -> F64 {
+  type_pixels * F64(width) / F64(max(canvas.client_width, 1))
+}
+
+// The crater whose dot a picture shows at a position, which is in the page's pixels.
+pub fn dot_at(
+  canvas: HTMLCanvasElement,
+  shot: Shot,
+  landmarks: [Landmark],
+  x: F64,
+  y: F64,
+) -> Size? {
+  :map(center) = shot.framing else return none
+  map = FlatMap { center, width: canvas.width, height: canvas.height }
+  type_size = type_size_on(canvas, map.width)
+  box = canvas.get_bounding_client_rect()
+  column = (x * F64(map.width) / box.width).to_int_clamped(0, map.width - 1)
+  row = (y * F64(map.height) / box.height).to_int_clamped(0, map.height - 1)
+  dot_on(labels_on(map, landmarks, type_size), map, type_size, column, row)
 }
 
 // Shrinks a size, keeping its shape, until it has about that many pixels at most.

@@ -12,7 +12,7 @@ import ../state/choosing
 import ../state/making
 import ../state/playback
 import ../state/viewing { Plate }
-import ./picture { Picture }
+import ./picture { Picture, dot_at }
 
 pub view Stage() {
   <section
@@ -97,20 +97,26 @@ fn is_plain_press(event: PointerEvent) -> Bool { event.button == 0 and not event
 
 // This is the keyboard's click. style.css draws a sight there.
 fn choose_in_middle() {
-  picture = document.get_element_by_id("picture") else panic("the picture has the focus")
-  box = picture.get_bounding_client_rect()
+  box = stage_canvas().get_bounding_client_rect()
   choose_at(box.width / 2.0, box.height / 2.0, box.width, box.height)
 }
 
 fn choose_at(x: F64, y: F64, width: F64, height: F64) {
   choosing.clear()
-  frame = Frame { framing: viewing.shot_of(viewing.plate).framing, width, height }
+  shot = viewing.shot_of(viewing.plate)
+  if dot_at(stage_canvas(), shot, viewing.landmarks, x, y) is some(crater) {
+    return choosing.choose(crater)
+  }
+
+  frame = Frame { framing: shot.framing, width, height }
   match frame.target_at(playback.events, x, y) {
     :scar(index) => choosing.choose(index)
     :shell => toasts.show("That's the original shell, older than every scar.", duration: 3s)
     :sky => {}
   }
 }
+
+fn stage_canvas() -> HTMLCanvasElement { document.element("canvas#picture") }
 
 fn follow(motion: Motion, width: F64, height: F64) {
   radius = viewing.camera.radius(width, height)
