@@ -71,6 +71,45 @@ test "wherever time is stopped, the page says whether all of the age is there" {
   expect_true_labels(tab)
 }
 
+fn time_shown(tab: BrowserTab) -> List<Text> { tab.texts(css(".stage hgroup p, .age")) }
+
+// How far along the slider an age is.
+fn slider_x(tab: BrowserTab, age: Int) -> F64 {
+  8.0 + (tab.bounding_box("Age").width - 16.0) * F64(age) / 24.0
+}
+
+fn click_slider(tab: BrowserTab, age: Int) {
+  tab.point_at("Age", slider_x(tab, age), tab.bounding_box("Age").height - 10.0)
+  tab.pointer_down()
+  tab.pointer_up()
+}
+
+test "End or a click finishes age 24 after Idian Ridge is watched, and the focus alone doesn't" {
+  set_time_limit(120s)
+  tab = open_tab("/")
+  tab.set_frame_rate(2)
+  tab.click(css(".chronicle button", showing: "Idian Ridge"))
+  tab.click("Watch it happen")
+  wait(6s)
+  tab.press_in(css(".era-strip button"), "tab")
+  expect tab.is_focused("Age") and time_shown(tab) == ["186 cracks and 92 craters", "During age 24"]
+  if each(true, false) { tab.press("end") } else { click_slider(tab, 24) }
+  expect time_shown(tab) == ["193 cracks and 96 craters", "Age 24 of 24"]
+}
+
+test "a click on the slider finishes the age that's paused" {
+  set_time_limit(120s)
+  tab = open_tab("/")
+  tab.set_frame_rate(4)
+  tab.type("Age", "8")
+  tab.click("Play")
+  wait(750ms)
+  tab.click("Pause")
+  expect tab.texts(css(".age")) == ["During age 9"]
+  click_slider(tab, 9)
+  expect time_shown(tab) == ["80 cracks and 36 craters", "Age 9 of 24"]
+}
+
 test "a crater of age 3 is painted from that age on" {
   set_time_limit(120s)
   tab = open_tab("/?moon=6&strain=0&impacts=2")
