@@ -78,8 +78,9 @@ fn slider_x(tab: BrowserTab, age: Int) -> F64 {
   8.0 + (tab.bounding_box("Age").width - 16.0) * F64(age) / 24.0
 }
 
-fn click_slider(tab: BrowserTab, age: Int) {
-  tab.point_at("Age", slider_x(tab, age), tab.bounding_box("Age").height - 10.0)
+// The handle is 10 pixels from the slider's bottom, and the chart's bars are above that.
+fn click_slider(tab: BrowserTab, age: Int, from_bottom: F64 = 10.0) {
+  tab.point_at("Age", slider_x(tab, age), tab.bounding_box("Age").height - from_bottom)
   tab.pointer_down()
   tab.pointer_up()
 }
@@ -108,6 +109,80 @@ test "a click on the slider finishes the age that's paused" {
   expect tab.texts(css(".age")) == ["During age 9"]
   click_slider(tab, 9)
   expect time_shown(tab) == ["80 cracks and 36 craters", "Age 9 of 24"]
+}
+
+type Gesture = click | click_bar | tap | drag | swipe | key(Text)
+
+// The gesture is at the age `to`, unless it's a key. A drag begins at the age that's shown.
+fn use_slider(tab: BrowserTab, gesture: Gesture, from: Int, to: Int) {
+  y = tab.bounding_box("Age").height - 10.0
+  match gesture {
+    :click => click_slider(tab, to)
+    :click_bar => click_slider(tab, to, from_bottom: 40.0)
+    :tap => {
+      tab.finger_down("Age", slider_x(tab, to), y)
+      tab.finger_up()
+    }
+    :drag => {
+      tab.point_at("Age", slider_x(tab, from), y)
+      tab.pointer_down()
+      tab.point_at("Age", slider_x(tab, to) + 4.0, y)
+      tab.pointer_up()
+    }
+    :swipe => {
+      tab.finger_down("Age", slider_x(tab, from), y)
+      tab.finger_move("Age", slider_x(tab, to) + if to == 24 { 22.0 } else { 4.0 }, y)
+      tab.finger_up()
+    }
+    :key(name) => tab.press_in("Age", name)
+  }
+}
+
+fn play_into(tab: BrowserTab, age: Int) {
+  tab.type("Age", "{age - 1}")
+  tab.click("Play")
+  wait(500ms)
+  expect tab.texts(css(".age")) == ["During age {age}"]
+}
+
+test "however the slider is sent to an age, paused or playing, that age is shown finished" {
+  set_time_limit(5m)
+  tab = open_tab("/?strain=0&impacts=3")
+  tab.resize(390, 800)
+  tab.set_frame_rate(4)
+  is_paused = each(true, false)
+  var moves: List<(Gesture, Int, Int)> = [(:key("end"), 9, 24), (:key("right"), 9, 10)]
+  moves.extend([(:key("left"), 9, 8), (:key("home"), 9, 0)])
+  for name in ["end", "shift+end", "right", "up", "pageup"] { moves.push((:key(name), 24, 24)) }
+  for gesture in [Gesture.click, :click_bar, :tap, :drag, :swipe] {
+    moves.extend([(gesture, 9, 9), (gesture, 24, 24), (gesture, 9, 15)])
+  }
+
+  var unfinished = List<(Gesture, Int, Int)>()
+  for (gesture, from, to) in moves {
+    play_into(tab, from)
+    if is_paused { tab.click("Pause") }
+    use_slider(tab, gesture, from, to)
+    is_finished = time_shown(tab) == ["0 cracks and {3 * to} craters", "Age {to} of 24"]
+    if not is_finished or tab.is_visible("Pause") { unfinished.push((gesture, from, to)) }
+  }
+
+  expect unfinished == []
+}
+
+test "hovering, tabbing or scrolling past the slider leaves an age unfinished" {
+  set_time_limit(120s)
+  tab = open_tab("/?strain=0&impacts=3")
+  tab.resize(390, 800)
+  tab.set_frame_rate(4)
+  play_into(tab, 9)
+  tab.click("Pause")
+  tab.hover("Age")
+  for key in ["tab", "shift+tab", "a"] { tab.press_in("Age", key) }
+  tab.finger_down("Age", slider_x(tab, 9), 10.0)
+  tab.finger_move("Age", slider_x(tab, 9), -100.0)
+  tab.finger_up()
+  expect tab.texts(css(".age")) == ["During age 9"]
 }
 
 test "a crater of age 3 is painted from that age on" {
