@@ -29,6 +29,8 @@ pub fn show_age(shown: Age) {
   @tick = end_of(shown)
 }
 
+pub fn finish_age() { show_age(@age) }
+
 pub fn pause() { @run = none }
 
 pub fn play_or_pause() {

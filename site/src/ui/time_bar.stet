@@ -24,14 +24,7 @@ pub view TimeBar() {
     <div class="track">
       <EraStrip/>
       <Activity/>
-      <input
-        type="range"
-        aria-label="Age"
-        min="0"
-        max={last_age}
-        value={playback.age}
-        on.input={playback.show_age(value)}
-      />
+      <AgeSlider/>
     </div>
     <p class="age">
       if playback.is_partway { "During age " } else { "Age " }
@@ -39,6 +32,24 @@ pub view TimeBar() {
       if not playback.is_partway { " of {last_age}" }
     </p>
   </section>
+}
+
+// A slider has no input event unless its value changes, so presses are heard too. They finish the
+// age that it's already at. A finger counts only once it lifts, since it may be starting a scroll.
+view AgeSlider() {
+  <input
+    type="range"
+    aria-label="Age"
+    min="0"
+    max={last_age}
+    value={playback.age}
+    on.input={playback.show_age(value)}
+    on.pointerdown={if event.button == 0 and not event.touch { playback.finish_age() }}
+    on.pointerup={if event.touch { playback.finish_age() }}
+    on.keydown={
+      if event.key is "End" | "ArrowRight" | "ArrowUp" | "PageUp" { playback.finish_age() }
+    }
+  />
 }
 
 view EraStrip() {
