@@ -21,11 +21,7 @@ async function expectBack(page, pictures, cause) {
 }
 
 async function checkResets(page) {
-  await page.run(() => {
-    const slider = document.querySelector("[aria-label=Age]");
-    slider.value = 12;
-    slider.dispatchEvent(new Event("input", { bubbles: true }));
-  });
+  await page.slide("Age", 12);
   for (const control of ["Flat map", "Ages", "Crater names"]) await page.click(control);
   await page.run(() => document.querySelector(".chronicle li button").click());
   await sleep(1000);  // The small globe turns to the scar.

@@ -49,3 +49,22 @@ await withPage("/", [], async page => {
   assert.deepEqual(await page.texts(".stage [role=tab]"), ["Portrait", "Flat map"]);
   assert.deepEqual(await hardToRead(page, ".stage [role=tab]"), []);
 });
+
+// This moon has a long name and large counts, and the sun is behind us, so all of it is bright.
+await withPage("/?moon=606&strain=100&impacts=12", [], async page => {
+  await page.slide("Sun on the portrait", 0);
+  const faint = [];
+  for (const view of ["Show all", "Zoom in"]) {
+    await page.click(view);
+    for (const [width, height] of [
+      [320, 256], [320, 340], [320, 420], [390, 340], [390, 420], [390, 844], [568, 320],
+      [640, 420], [640, 800], [1088, 548], [1088, 620], [1280, 720],
+    ]) {
+      await page.resize(width, height);
+      const words = await hardToRead(page, ".stage :is([role=tab], hgroup > *, .hint)");
+      if (words.length > 0) faint.push(`${view}, ${width} by ${height}: ${words.join(" / ")}`);
+    }
+  }
+
+  assert.equal(faint.join("\n"), "");
+});

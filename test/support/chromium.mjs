@@ -31,7 +31,7 @@ export const gpuFlags = [
   "--enable-unsafe-swiftshader",
 ];
 
-export async function until(what, condition) {
+async function until(what, condition) {
   const deadline = Date.now() + 90_000;
   while (!(await condition())) {
     assert(Date.now() < deadline, `Gave up waiting until ${what}.`);
@@ -135,6 +135,12 @@ async function openPage(browser, folder) {
       const controls = [...document.querySelectorAll("button, label")];
       controls.find(control => (control.ariaLabel ?? control.textContent.trim()) == label).click();
     }, label),
+
+    slide: (label, value) => page.run((label, value) => {
+      const slider = document.querySelector(`input[aria-label="${label}"]`);
+      slider.value = value;
+      slider.dispatchEvent(new Event("input", { bubbles: true }));
+    }, label, value),
 
     texts: selector => page.run(selector => {
       return [...document.querySelectorAll(selector)].map(element => element.textContent);
