@@ -132,8 +132,16 @@ canvas { display: block; width: 100%; aspect-ratio: 2; contain: size }
   background: #04060bcc;
 }
 
-/* Until the globe is zoomed, these are over the sky, and a plate could only hide its edge. */
-.stage.unzoomed :is(hgroup, [role="tablist"]) { background: none }
+/* The name's plate would hide more of the unzoomed globe than its words do, so then each line has
+   a close-fitting one. Those hardly show unless a small window puts the globe under them. */
+.stage.unzoomed hgroup { background: none }
+
+.stage.unzoomed hgroup > *, .hint {
+  width: fit-content;
+  border-radius: 3px;
+  background: #04060bcc;
+  box-shadow: 0 0 0 2px #04060bcc;
+}
 
 .frame canvas { cursor: grab; touch-action: none; outline-offset: -2px }
 .frame canvas:active { cursor: grabbing }
