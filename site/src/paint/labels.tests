@@ -46,7 +46,7 @@ test "names don't overlap across the map's edges" {
   expect names_at([("Agys", 0.0, side * 168.0), ("Ulis", 0.0, side * -168.0)]) == "Agys Ulis"
 }
 
-test "a dot takes just the pixels that it reaches, and the upper of two takes those that they share" {
+test "a dot takes just the pixels that it reaches, and the one on top takes any that are shared" {
   // These are at 241 across, and 329 and 333 down. With their outlines, they have a radius of 6.2.
   labels = labels_at([("Agys", -74.5, -59.75), ("Ulis", -76.5, -59.75)])
   expect [233, 234, 247, 248].map(column => dot_on(labels, chart, 20.0, column, 333))

@@ -127,7 +127,7 @@ fn stories_round(tab: BrowserTab, landmark: Landmark, center: F64) -> List<Text>
   })
 }
 
-test "every dot opens its crater, even across the map's edge, and one that's left out does nothing" {
+test "every dot opens its crater, even across the map's edge, unless it's been left out" {
   set_time_limit(5m)
   landmarks = landmarks_among(History.grow(Life.awakening.eras().recipe(6)).events, 6)
   tab = open_map(width: 390, height: 844, pixel_ratio: each(1.0, 3.0))
