@@ -9,9 +9,12 @@ pub fn Bitmap.row(self, row: Size) -> [u8] { @bytes[4 * @width * row..4 * @width
 pub fn Bitmap.from_png(png: [u8]) -> Bitmap {
   // A canvas always writes 8 bits for each of the four, and doesn't interlace them.
   expect png[24..29] == [8, 6, 0, 0, 0]
-  (width, height) = (number_at(png, 16), number_at(png, 20))
+  (width, height) = size_of(png)
   Bitmap { width, height, bytes: unfiltered(scanlines_of(png), 4 * width) }
 }
+
+// The width and height are in the header, so this is much quicker than reading the pixels.
+pub fn size_of(png: [u8]) -> (Size, Size) { (number_at(png, 16), number_at(png, 20)) }
 
 fn number_at(png: [u8], at: Int) -> Size { png.be32(at) else panic("the PNG is cut short") }
 

@@ -10,6 +10,20 @@ pub fn open_moon(address: Str = "/") -> BrowserTab {
   tab
 }
 
+// The opening moon, with the flat map on the stage.
+pub fn open_map(width: Int = 1440, height: Int = 900, pixel_ratio: F64 = 1.0) -> BrowserTab {
+  tab = open_tab("/")
+  tab.resize(width, height, pixel_ratio: pixel_ratio)
+  tab.click("Flat map")
+  tab
+}
+
+pub fn open_named_map() -> BrowserTab {
+  tab = open_map()
+  tab.click("Crater names")
+  tab
+}
+
 // Waits until every picture is sharp.
 pub fn settle(tab: BrowserTab) {
   expect becomes_true(5s, () => tab.count(css("canvas[aria-busy=true]")) == 0)
@@ -35,12 +49,37 @@ pub fn position_of(tab: BrowserTab, north: F64, east: F64, center: F64 = 0.0) ->
   (0.5 + (box.width - 1.0) * part, box.height * (90.0 - north) / 180.0)
 }
 
-// Clicks the stage's picture, and gives the heading of the story that's then open.
-pub fn story_at(tab: BrowserTab, x: F64, y: F64) -> Text {
-  tab.point_at(css(".frame canvas"), x, y)
+// The position that's these parts of the stage's width and height from its top left corner.
+pub fn part_way(tab: BrowserTab, right: F64, down: F64) -> (F64, F64) {
+  box = tab.bounding_box(css(".frame canvas"))
+  (right * box.width, down * box.height)
+}
+
+pub fn click_stage(tab: BrowserTab, at: (F64, F64)) {
+  tab.point_at(css(".frame canvas"), at.0, at.1)
   tab.pointer_down()
   tab.pointer_up()
-  tab.texts(css(".chronicle hgroup")).join("")
+}
+
+// The name and the number of the story that's open, or nothing if there isn't one.
+pub fn story_heading(tab: BrowserTab) -> Text { tab.texts(css(".chronicle hgroup")).join("") }
+
+pub fn story_at(tab: BrowserTab, x: F64, y: F64) -> Text {
+  click_stage(tab, (x, y))
+  story_heading(tab)
+}
+
+pub fn drag_stage(tab: BrowserTab, right: F64, down: F64 = 0.0, from: (F64, F64) = (200.0, 200.0)) {
+  tab.point_at(css(".frame canvas"), from.0, from.1)
+  tab.pointer_down()
+  tab.point_at(css(".frame canvas"), from.0 + right, from.1 + down)
+  tab.pointer_up()
+}
+
+// Drags a map that hasn't been rolled yet until the longitude `center` is in its middle.
+pub fn roll_to(tab: BrowserTab, center: F64) {
+  width = tab.bounding_box(css(".map")).width
+  drag_stage(tab, -width * center / 360.0, from: (width - 10.0, 100.0))
 }
 
 // Points round the rim of a slider's 16px handle at both ends, where `y` is the handle's middle.

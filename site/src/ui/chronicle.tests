@@ -1,5 +1,5 @@
 import test_tabs { BrowserTab, becomes_true, css, open_tab, role, wait }
-import ../driving { color_on_stage, start_era }
+import ../driving { click_stage, color_on_stage, drag_stage, part_way, start_era }
 import ../moon/fate { fate_of }
 import ../moon/history { History }
 import ../moon/recipe { Forces, Preset, Recipe }
@@ -81,28 +81,21 @@ test "an old crack lists the younger ones that cross it, and the counts match th
   expect tab.texts(css(".chronicle .turn")) == crossers.map(index => "{index + 1}")
 }
 
-fn click_stage(tab: BrowserTab, x: F64, y: F64) {
-  box = tab.bounding_box(css(".frame canvas"))
-  tab.point_at(css(".frame canvas"), x * box.width, y * box.height)
-  tab.pointer_down()
-  tab.pointer_up()
-}
-
 test "a click on the map or the globe picks the feature that's painted there" {
   set_time_limit(120s)
   tab = open_cratered_moon()
   tab.click("5 Galos Crater 213 km wide")
   wait(1s)
-  click_stage(tab, 0.01, 0.5)
+  click_stage(tab, part_way(tab, 0.01, 0.5))
   expect tab.texts(css(".chronicle h2")) == ["What happened in age 3"]
-  click_stage(tab, 0.52, 0.5)
+  click_stage(tab, part_way(tab, 0.52, 0.5))
   expect tab.texts(css(".chronicle h2")) == ["Galos Crater"]
 
   tab.click(css("[role=tab]", text: "Flat map"))
   (x, y) = ((180.0 - 157.7) / 360.0, (90.0 - 7.8) / 180.0)
-  click_stage(tab, x + 0.05, y)
+  click_stage(tab, part_way(tab, x + 0.05, y))
   expect tab.has_text(css(".toasts"), "That's the original shell") and not is_marked(tab, x, y)
-  click_stage(tab, x, y)
+  click_stage(tab, part_way(tab, x, y))
   expect tab.texts(css(".chronicle h2")) == ["Galos Crater"] and is_marked(tab, x, y)
 }
 
@@ -129,7 +122,7 @@ test "wherever the keys take the globe, Enter opens the story that a click in it
     tab.press("enter")
     by_key = tab.texts(css(".chronicle h2"))
     tab.press("escape")
-    click_stage(tab, 0.5, 0.5)
+    click_stage(tab, part_way(tab, 0.5, 0.5))
     expect by_key == tab.texts(css(".chronicle h2"))
     headings.add(by_key)
   }
@@ -178,11 +171,8 @@ test "the ground follows a drag" {
   tab = open_cratered_moon()
   tab.click("5 Galos Crater 213 km wide")
   wait(1s)
-  box = tab.bounding_box(css(".globe"))
-  tab.point_at(css(".globe"), 0.5 * box.width, 0.5 * box.height)
-  tab.pointer_down()
-  tab.point_at(css(".globe"), 0.4 * box.width, 0.58 * box.height)
-  tab.pointer_up()
+  (right, down) = part_way(tab, -0.1, 0.08)
+  drag_stage(tab, right, down, from: part_way(tab, 0.5, 0.5))
   expect is_marked(tab, 0.4, 0.58) and not is_marked(tab, 0.5, 0.5)
 }
 

@@ -1,6 +1,6 @@
-import test_tabs { BrowserTab, becomes_true, css, open_tab, wait }
-import ../bitmap { Bitmap }
-import ../driving { BlankLettering, settle }
+import test_tabs { BrowserTab, TestFile, becomes_true, css, open_tab, wait }
+import ../bitmap { Bitmap, size_of }
+import ../driving { BlankLettering, drag_stage, open_named_map, settle }
 import ../moon/samples { opening_craters, steady }
 import ../moon/timeline { end_of }
 import ../paint/projection { Camera }
@@ -9,8 +9,11 @@ import ../paint/shot { Shot, usual_sun }
 
 with test_tabs
 
-// A PNG's header has its width and height at these offsets.
-fn size_of(png: [u8]) -> (Int, Int) { (Int(png.be32(16) else 0), Int(png.be32(20) else 0)) }
+// Waits until the page has saved just that many files, and gives the last of them.
+fn download(tab: BrowserTab, number: Size = 1) -> TestFile {
+  expect becomes_true(30s, () => tab.downloads().size == number)
+  tab.downloads()[number - 1]
+}
 
 test "the portrait is saved once, as it was when the button was pressed" {
   set_time_limit(120s)
@@ -18,10 +21,9 @@ test "the portrait is saved once, as it was when the button was pressed" {
   tab.click("Save the portrait")
   tab.click("Save the portrait")
   tab.type("Age", "3")
-  expect becomes_true(30s, () => tab.downloads().size > 0)
+  expect size_of(download(tab).body) == (2048, 2048)
   wait(1s)
   expect tab.downloads().map(file => file.name) == ["sarus-age-24-globe.png"]
-  expect size_of(tab.downloads()[0].body) == (2048, 2048)
 }
 
 test "moon 341 is shown and saved as Morvan" {
@@ -29,8 +31,7 @@ test "moon 341 is shown and saved as Morvan" {
   tab = open_tab("/?moon=341")
   expect tab.texts(css(".stage h2")) == ["Morvan"]
   tab.click("Save the portrait")
-  expect becomes_true(30s, () => tab.downloads().size > 0)
-  expect tab.downloads()[0].name == "morvan-age-24-globe.png"
+  expect download(tab).name == "morvan-age-24-globe.png"
 }
 
 test "the map is saved at the age that's shown" {
@@ -38,8 +39,7 @@ test "the map is saved at the age that's shown" {
   tab = open_tab("/")
   tab.type("Age", "2")
   tab.click("Save the flat map")
-  expect becomes_true(30s, () => tab.downloads().size > 0)
-  file = tab.downloads()[0]
+  file = download(tab)
   expect file.name == "sarus-age-2-map.png" and size_of(file.body) == (4096, 2048)
 }
 
@@ -55,19 +55,10 @@ test "the saved portrait is the same whichever picture is on the stage" {
   set_time_limit(120s)
   tab = open_tab("/?strain=0")
   tab.click("Save the portrait")
-  expect becomes_true(30s, () => tab.downloads().size == 1)
+  first = download(tab)
   tab.click("Enlarge the flat map")
   tab.click("Save the portrait")
-  expect becomes_true(30s, () => tab.downloads().size == 2)
-  files = tab.downloads()
-  expect files[0] == files[1]
-}
-
-fn drag_stage(tab: BrowserTab, right: F64, down: F64) {
-  tab.point_at(css(".frame canvas"), 200.0, 200.0)
-  tab.pointer_down()
-  tab.point_at(css(".frame canvas"), 200.0 + right, 200.0 + down)
-  tab.pointer_up()
+  expect download(tab, number: 2) == first
 }
 
 fn expect_on_stage(tab: BrowserTab, shot: Shot) {
@@ -85,8 +76,7 @@ fn expect_on_stage(tab: BrowserTab, shot: Shot) {
 
 // Compares rows of the download from its top down to `bottom`.
 fn expect_saved(tab: BrowserTab, shot: Shot, bottom: Size = 2048) {
-  expect becomes_true(30s, () => tab.downloads().size > 0)
-  saved = Bitmap.from_png(tab.downloads()[0].body)
+  saved = Bitmap.from_png(download(tab).body)
   for row in 0..bottom by 89 {
     expect saved.row(row) == paint_rows(shot, saved.width, saved.height, row, row + 1)
   }
@@ -123,7 +113,7 @@ test "the saved map has the moon, age, colors and roll that are on screen" {
   tab = open_small_moon(15)
   tab.click("Enlarge the flat map")
   tab.click("Ages")
-  drag_stage(tab, 135.0, 0.0)
+  drag_stage(tab, 135.0)
   center = -360.0 * 135.0 / tab.bounding_box(css(".map")).width
   shot = Shot { recipe: small_moon, tick: end_of(15), lens: :ages, framing: :map(center) }
   expect_on_stage(tab, shot)
@@ -149,8 +139,7 @@ test "a moon that's stopped early in its last age isn't saved as the final moon"
   wait(6s)
   expect tab.is_visible("0 cracks and 93 craters")
   tab.click("Save the portrait")
-  expect becomes_true(30s, () => tab.downloads().size > 0)
-  expect tab.downloads()[0].name == "sarus-during-age-24-globe.png"
+  expect download(tab).name == "sarus-during-age-24-globe.png"
 }
 
 // Where the lettering in one row of a saved portrait ends, or 0 if it has none. The ground is in
@@ -171,20 +160,19 @@ test "the portrait's caption has a name and a line below, which says more partwa
   tab.click("Ages")
   tab.click("Zoom in")  // This leaves no stars.
   tab.click("Save the portrait")
-  expect becomes_true(30s, () => tab.downloads().size == 1)
+  finished = Bitmap.from_png(download(tab).body)
   tab.click("Grow it again")
   wait(750ms)
   tab.click("Save the portrait")
   tab.click("Pause")
-  expect becomes_true(30s, () => tab.downloads().size == 2)
-  saved = tab.downloads().map(file => Bitmap.from_png(file.body))
-  expect 200 < lettering_end(saved[0], 1920) == lettering_end(saved[1], 1920)
-  expect 500 < lettering_end(saved[0], 1984) < lettering_end(saved[1], 1984) - 40
+  partway = Bitmap.from_png(download(tab, number: 2).body)
+  expect 200 < lettering_end(finished, 1920) == lettering_end(partway, 1920)
+  expect 500 < lettering_end(finished, 1984) < lettering_end(partway, 1984) - 40
 }
 
 // The lines that were written on the one picture that's being saved, from the top down.
 fn caption_saved(tab: BrowserTab) -> List<Text> {
-  expect becomes_true(30s, () => tab.downloads().size == 1)
+  _ = download(tab)
   Lettering.write.calls.sorted_by(call => call.args.y).map(call => call.args.words)
 }
 
@@ -222,19 +210,12 @@ test "a caption partway through an age counts only the events so far"
   expect caption_saved(tab) == ["Manemar", "During age 9 of 24, with 0 cracks and 34 craters"]
 }
 
-fn open_named_map() -> BrowserTab {
-  tab = open_tab("/")
-  tab.click("Flat map")
-  tab.click("Crater names")
-  tab
-}
-
 // The words that are written on a picture as it's saved.
 fn words_saved(tab: BrowserTab, button: Str) -> Text {
   settle(tab)
   (words, files) = (Lettering.write.calls.size, tab.downloads().size)
   tab.click(button)
-  expect becomes_true(30s, () => tab.downloads().size > files)
+  _ = download(tab, number: files + 1)
   Lettering.write.calls[words..].map(call => call.args.words).join(" ")
 }
 
@@ -245,7 +226,7 @@ test "a map that's saved on a phone has all eight names" with Lettering = BlankL
   tab.click("Awakening")
   expect words_saved(tab, "Save the flat map")
     == "Hareda Falian Talera Ynian Liroch Amith Moros Ynuna"
-  expect size_of(tab.downloads()[0].body) == (4096, 2048)
+  expect size_of(download(tab).body) == (4096, 2048)
 }
 
 test "with the portrait on the stage, the saved map has names and the saved portrait has none"
@@ -272,7 +253,7 @@ test "once the switch is off again, the map has nothing but ground, on the stage
   expect tab.address() == "/"
 }
 
-fn is_white(saved: Bitmap, column: Int, row: Int) -> Bool {
+fn is_pure_white(saved: Bitmap, column: Int, row: Int) -> Bool {
   saved.row(row)[4 * column..][..3].all(level => level == 255)
 }
 
@@ -280,22 +261,23 @@ test "a saved map has its dots and 40 pixel names as they were when the button w
   set_time_limit(5m)
   tab = open_named_map()
   tab.click("Ages")  // This has no white of its own.
-  drag_stage(tab, 135.0, 0.0)
+  drag_stage(tab, 135.0)
   roll = 360.0 * 135.0 / tab.bounding_box(css(".map")).width
   tab.click("Save the flat map")
   tab.type("Age", "3")
   tab.click("Crater names")
-  expect becomes_true(30s, () => tab.downloads().size > 0)
-  saved = Bitmap.from_png(tab.downloads()[0].body)
+  saved = Bitmap.from_png(download(tab).body)
   for (name, north, east) in opening_craters {
     column = (4095.0 * (east + roll + 180.0).floor_mod(360.0) / 360.0).to_int_clamped()
     row = (2048.0 * (90.0 - north) / 180.0).to_int_clamped()
-    expect List.filled_by(25, i => i).any(i => is_white(saved, column + i % 5 - 2, row + i / 5 - 2))
+    expect List
+      .filled_by(25, i => i)
+      .any(i => is_pure_white(saved, column + i % 5 - 2, row + i / 5 - 2))
     if name != "Agys" { continue }
 
     // From the top of its A to the tail of its g, that's over nine tenths of the type's size.
     lettered = List.filled_by(60, i => row + 14 + i).count(below => {
-      List.filled_by(120, i => column - 60 + i).any(across => is_white(saved, across, below))
+      List.filled_by(120, i => column - 60 + i).any(across => is_pure_white(saved, across, below))
     })
 
     expect 36 <= lettered <= 40

@@ -1,5 +1,7 @@
 import test_tabs { BrowserTab, css, open_tab, role, wait }
-import ../driving { BlankLettering, position_of, settle, story_at }
+import ../driving {
+  BlankLettering, open_map, open_named_map, position_of, roll_to, settle, story_at,
+}
 import ../moon/eras { Life }
 import ../moon/history { History }
 import ../moon/landmarks { Landmark, landmarks_among }
@@ -9,19 +11,6 @@ import ../moon/sphere { latitude_of, longitude_of }
 with test_tabs
 
 const opening_names = "Sarael Agys Cadeda Aran Beleth Ulis Isaine Saruna"
-
-fn open_map(width: Int = 1440, height: Int = 900, pixel_ratio: F64 = 1.0) -> BrowserTab {
-  tab = open_tab("/")
-  tab.resize(width, height, pixel_ratio: pixel_ratio)
-  tab.click("Flat map")
-  tab
-}
-
-fn open_named_map() -> BrowserTab {
-  tab = open_map()
-  tab.click("Crater names")
-  tab
-}
 
 // The names that are written as the pictures catch up with a step, each given once. This needs
 // BlankLettering, which leaves only their outlines on the map.
@@ -48,7 +37,7 @@ fn has_dot(tab: BrowserTab, north: F64, east: F64, center: F64 = 0.0) -> Bool {
   for x in [near_x, near_x - 1.0, near_x + 1.0] {
     for y in [near_y, near_y - 1.0, near_y + 1.0] {
       ring = [(x - 3.0, y), (x + 3.0, y), (x, y - 3.0), (x, y + 3.0)]
-      if is_white(tab, x, y) and ring.all(point => is_outline(tab, point.0, point.1)) {
+      if is_whitish(tab, x, y) and ring.all(point => is_outline(tab, point.0, point.1)) {
         return true
       }
     }
@@ -57,7 +46,8 @@ fn has_dot(tab: BrowserTab, north: F64, east: F64, center: F64 = 0.0) -> Bool {
   false
 }
 
-fn is_white(tab: BrowserTab, x: F64, y: F64) -> Bool {
+// Type and dots are so small on the stage that few of their pixels are pure white.
+fn is_whitish(tab: BrowserTab, x: F64, y: F64) -> Bool {
   color = tab.color_at(css(".map"), x, y)
   color.r > 160 and color.b > 160 and (color.r - color.b).abs() < 10
 }
@@ -68,14 +58,6 @@ fn has_name(tab: BrowserTab, north: F64, east: F64, below: F64) -> Bool {
   [1.0, -1.0].all(side => {
     List.filled_by(10, i => F64(6 + i)).any(far => is_outline(tab, x + side * far, y + below))
   })
-}
-
-fn roll_to(tab: BrowserTab, center: F64) {
-  width = tab.bounding_box(css(".map")).width
-  tab.point_at(css(".map"), width - 10.0, 100.0)
-  tab.pointer_down()
-  tab.point_at(css(".map"), width - 10.0 - width * center / 360.0, 100.0)
-  tab.pointer_up()
 }
 
 test "the opening moon names eight craters, which keep their names as the map is rolled"
@@ -97,10 +79,7 @@ test "a click on Agys's dot opens its story" {
   set_time_limit(120s)
   tab = open_named_map()
   (x, y) = position_of(tab, 4.0, -72.0)
-  tab.point_at(css(".map"), x, y)
-  tab.pointer_down()
-  tab.pointer_up()
-  expect tab.texts(css(".chronicle hgroup")) == ["Agys Crater Event 274 of 289, in age 23"]
+  expect story_at(tab, x, y) == "Agys Crater Event 274 of 289, in age 23"
 }
 
 test "a click anywhere on Beleth's dot opens its story, though Liris Ridge is under it" {
@@ -166,10 +145,7 @@ test "Sarael has no name while it's growing, and then takes Calis's place"
   tab = open_named_map()
   tab.set_frame_rate(4)
   (x, y) = position_of(tab, 44.0, -108.0)
-  tab.point_at(css(".map"), x, y)
-  tab.pointer_down()
-  tab.pointer_up()
-  expect tab.texts(css(".chronicle hgroup")) == ["Sarael Crater Event 264 of 289, in age 22"]
+  expect story_at(tab, x, y) == "Sarael Crater Event 264 of 289, in age 22"
   growing = names_after(tab, () => {
     tab.click("Watch it happen")
     wait(2s)
@@ -222,7 +198,7 @@ test "even on a phone, a name is in white type of 12 pixels or more" {
   settle(tab)
   (x, y) = position_of(tab, 4.0, -72.0)
   lettered = List.filled_by(18, i => y + 4.0 + F64(i)).count(row => {
-    List.filled_by(36, i => x - 18.0 + F64(i)).any(column => is_white(tab, column, row))
+    List.filled_by(36, i => x - 18.0 + F64(i)).any(column => is_whitish(tab, column, row))
   })
 
   // From the top of its A to the tail of its g, Agys is over nine tenths of its type's size.

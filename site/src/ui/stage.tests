@@ -1,5 +1,8 @@
 import test_tabs { BrowserTab, css, open_tab }
-import ../driving { color_on_stage, column_on_stage, open_moon, position_of, story_at }
+import ../driving {
+  color_on_stage, column_on_stage, drag_stage, open_map, open_moon, position_of, story_at,
+  story_heading,
+}
 
 with test_tabs
 
@@ -9,10 +12,7 @@ test "the map's edges match, wherever it's rolled to" {
   tab.click("Enlarge the flat map")
   edge = column_on_stage(tab, 0.0)
   expect edge == column_on_stage(tab, 1.0) and edge != column_on_stage(tab, 0.5)
-  tab.point_at(css(".map"), 100.0, 100.0)
-  tab.pointer_down()
-  tab.point_at(css(".map"), 237.0, 100.0)
-  tab.pointer_up()
+  drag_stage(tab, 137.0)
 
   // That's 137 of the map's 675 pixels, or 73 degrees.
   expect tab.texts(css(".meridians span")) == ["107°E", "163°W", "73°W", "17°E", "107°E"]
@@ -114,9 +114,7 @@ test "a drag turns the globe, and stops doing so when it's interrupted" {
 test "a click or a tap on Aden Ridge opens it where it crosses Saruna Crater" {
   set_time_limit(120s)
   aden = "Aden Ridge Event 249 of 289, in age 21"
-  tab = open_tab("/")
-  tab.resize(1440, 900)
-  tab.click("Flat map")
+  tab = open_map()
   (x, y) = position_of(tab, 17.0, 46.0)
   for down in [0.0, -1.0, 1.0] { expect story_at(tab, x, y + down) == aden }
   (clear_x, clear_y) = position_of(tab, 25.0, 43.0)
@@ -126,7 +124,7 @@ test "a click or a tap on Aden Ridge opens it where it crosses Saruna Crater" {
   (tap_x, tap_y) = position_of(tab, 17.0, 46.0)
   tab.finger_down(css(".map"), tap_x, tap_y)
   tab.finger_up()
-  expect tab.texts(css(".chronicle hgroup")) == [aden]
+  expect story_heading(tab) == aden
 }
 
 test "each lens recolors the stage, and shows its key" {
