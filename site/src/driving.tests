@@ -24,6 +24,14 @@ pub fn open_named_map() -> BrowserTab {
   tab
 }
 
+// This moon's fifth event is a crater at 7.8°N 157.7°W, whose radius is 0.071 of the moon's.
+pub fn open_cratered_moon() -> BrowserTab {
+  tab = open_tab("/?moon=6&strain=0&impacts=2")
+  tab.set_frame_rate(4)
+  tab.type("Age", "3")
+  tab
+}
+
 // Waits until every picture is sharp.
 pub fn settle(tab: BrowserTab) {
   expect becomes_true(5s, () => tab.count(css("canvas[aria-busy=true]")) == 0)
@@ -40,6 +48,12 @@ pub fn color_on_stage(tab: BrowserTab, x: F64, y: F64) -> TestColor {
 // Some colors down one column of the stage.
 pub fn column_on_stage(tab: BrowserTab, x: F64) -> List<TestColor> {
   List.filled_by(9, row => color_on_stage(tab, x, F64(row + 1) / 10.0))
+}
+
+// Whether the stage has a picked scar's green there. The position is as for `color_on_stage`.
+pub fn is_marked(tab: BrowserTab, x: F64, y: F64) -> Bool {
+  color = color_on_stage(tab, x, y)
+  color.g > 3 * color.r
 }
 
 // Where a place is on the stage's map, when that has the longitude `center` in its middle.

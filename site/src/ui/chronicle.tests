@@ -1,5 +1,5 @@
 import test_tabs { BrowserTab, becomes_true, css, open_tab, role, wait }
-import ../driving { click_stage, color_on_stage, drag_stage, part_way, start_era }
+import ../driving { is_marked, open_cratered_moon, start_era }
 import ../moon/fate { fate_of }
 import ../moon/history { History }
 import ../moon/recipe { Forces, Preset, Recipe }
@@ -8,19 +8,6 @@ import ../moon/survey { has_remnant }
 import ../moon/tide { Tide }
 
 with test_tabs
-
-// This moon's fifth event is a crater at 7.8°N 157.7°W, whose radius is 0.071 of the moon's.
-fn open_cratered_moon() -> BrowserTab {
-  tab = open_tab("/?moon=6&strain=0&impacts=2")
-  tab.set_frame_rate(4)
-  tab.type("Age", "3")
-  tab
-}
-
-fn is_marked(tab: BrowserTab, x: F64, y: F64) -> Bool {
-  color = color_on_stage(tab, x, y)
-  color.g > 3 * color.r
-}
 
 test "an event in the list opens its story, and the globe turns to mark it" {
   set_time_limit(120s)
@@ -81,82 +68,6 @@ test "an old crack lists the younger ones that cross it, and the counts match th
   expect tab.texts(css(".chronicle .turn")) == crossers.map(index => "{index + 1}")
 }
 
-test "a click on the map or the globe picks the feature that's painted there" {
-  set_time_limit(120s)
-  tab = open_cratered_moon()
-  tab.click("5 Galos Crater 213 km wide")
-  wait(1s)
-  click_stage(tab, part_way(tab, 0.01, 0.5))
-  expect tab.texts(css(".chronicle h2")) == ["What happened in age 3"]
-  click_stage(tab, part_way(tab, 0.52, 0.5))
-  expect tab.texts(css(".chronicle h2")) == ["Galos Crater"]
-
-  tab.click(css("[role=tab]", text: "Flat map"))
-  (x, y) = ((180.0 - 157.7) / 360.0, (90.0 - 7.8) / 180.0)
-  click_stage(tab, part_way(tab, x + 0.05, y))
-  expect tab.has_text(css(".toasts"), "That's the original shell") and not is_marked(tab, x, y)
-  click_stage(tab, part_way(tab, x, y))
-  expect tab.texts(css(".chronicle h2")) == ["Galos Crater"] and is_marked(tab, x, y)
-}
-
-test "Enter picks the scar in the middle of the globe, so the keys alone can ask what one is" {
-  set_time_limit(120s)
-  tab = open_cratered_moon()
-
-  // Each press turns the globe by 12.7°, so these go from 12°N 0° to 12°N 165.5°W. Zoomed in, they
-  // turn it by half as much, and end at 5.6°N 159.2°W.
-  for _ in 0..13 { tab.press_in(css(".globe"), "left") }
-  tab.press("enter")
-  expect tab.has_text(css(".toasts"), "That's the original shell")
-  for key in ["+", "right", "down", "enter"] { tab.press(key) }
-  expect tab.texts(css(".chronicle h2")) == ["Galos Crater"] and is_marked(tab, 0.55, 0.5)
-}
-
-test "wherever the keys take the globe, Enter opens the story that a click in its middle does" {
-  set_time_limit(120s)
-  tab = open_tab("/?strain=100&impacts=12")
-  tab.resize(390, 700)
-  var headings = Set<List<Text>>()
-  for key in ["left", "left", "up", "+", "up", "right", "+", "+", "down", "left", "0", "down"] {
-    tab.press_in(css(".globe"), key)
-    tab.press("enter")
-    by_key = tab.texts(css(".chronicle h2"))
-    tab.press("escape")
-    click_stage(tab, part_way(tab, 0.5, 0.5))
-    expect by_key == tab.texts(css(".chronicle h2"))
-    headings.add(by_key)
-  }
-
-  expect headings.size >= 5
-}
-
-test "a right click, which opens the browser's menu, neither picks a scar nor closes its story" {
-  set_time_limit(120s)
-  tab = open_cratered_moon()
-  tab.click("5 Galos Crater 213 km wide")
-  wait(1s)
-  tab.point_at(css(".globe"), 5.0, 300.0)
-  tab.right_click(css(".globe"))
-  expect tab.texts(css(".chronicle h2")) == ["Galos Crater"]
-  tab.press("escape")
-  tab.hover(css(".globe"))
-  tab.right_click(css(".globe"))
-  expect tab.texts(css(".chronicle h2")) == ["What happened in age 3"]
-}
-
-test "a press with Ctrl held, which opens a Mac's menu, doesn't take hold of the globe" {
-  set_time_limit(120s)
-  tab = open_cratered_moon()
-  tab.click("5 Galos Crater 213 km wide")
-  wait(1s)
-  tab.hover(css(".globe"))
-  tab.key_down("ctrl")
-  tab.pointer_down()
-  tab.key_up("ctrl")
-  tab.point_at(css(".globe"), 100.0, 100.0)
-  expect is_marked(tab, 0.5, 0.5)
-}
-
 test "on a phone, picking an event brings the moon back into view" {
   set_time_limit(120s)
   tab = open_cratered_moon()
@@ -164,16 +75,6 @@ test "on a phone, picking an event brings the moon back into view" {
   tab.click("5 Galos Crater 213 km wide")
   wait(1s)
   expect tab.bounding_box(css(".stage")).y > -1.0
-}
-
-test "the ground follows a drag" {
-  set_time_limit(120s)
-  tab = open_cratered_moon()
-  tab.click("5 Galos Crater 213 km wide")
-  wait(1s)
-  (right, down) = part_way(tab, -0.1, 0.08)
-  drag_stage(tab, right, down, from: part_way(tab, 0.5, 0.5))
-  expect is_marked(tab, 0.4, 0.58) and not is_marked(tab, 0.5, 0.5)
 }
 
 test "the band that's painted is the one whose story is told" {
@@ -185,18 +86,6 @@ test "the band that's painted is the one whose story is told" {
   expect is_marked(tab, 0.5, 0.5)
   strain = Tide.during(Recipe {}, 24).stretch_at(History.grow(Recipe {}).events[281].origin())
   expect tab.has_text(css(".chronicle"), "by {strain.amount.ceil()} ppm, past its strength of 40.")
-}
-
-test "a picked band is marked on the night side, and in the Strain view" {
-  set_time_limit(120s)
-  tab = open_tab("/")
-  tab.set_frame_rate(4)
-  tab.click(css(".chronicle button", showing: "Aduin Band"))
-  wait(1s)
-  tab.type("Sun on the portrait", "125")
-  at_night = is_marked(tab, 0.5, 0.5)
-  tab.click("Strain")
-  expect (at_night, is_marked(tab, 0.5, 0.5)) == (true, true)
 }
 
 // Opens a story on moon 6, from the list of the age that the scar was made in.

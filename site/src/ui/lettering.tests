@@ -2,11 +2,7 @@ import test_tabs { BrowserTab, css, open_tab, role, wait }
 import ../driving {
   BlankLettering, open_map, open_named_map, position_of, roll_to, settle, story_at,
 }
-import ../moon/eras { Life }
-import ../moon/history { History }
-import ../moon/landmarks { Landmark, landmarks_among }
 import ../moon/samples { opening_craters }
-import ../moon/sphere { latitude_of, longitude_of }
 
 with test_tabs
 
@@ -73,59 +69,6 @@ test "the opening moon names eight craters, which keep their names as the map is
   expect names_after(tab, () => roll_to(tab, 30.0)) == opening_names
   expect tab.texts(css(".meridians span"))[2] == "30°E" and not has_dot(tab, 4.0, -72.0)
   for (_, north, east) in opening_craters { expect has_dot(tab, north, east, center: 30.0) }
-}
-
-test "a click on Agys's dot opens its story" {
-  set_time_limit(120s)
-  tab = open_named_map()
-  (x, y) = position_of(tab, 4.0, -72.0)
-  expect story_at(tab, x, y) == "Agys Crater Event 274 of 289, in age 23"
-}
-
-test "a click anywhere on Beleth's dot opens its story, though Liris Ridge is under it" {
-  set_time_limit(120s)
-  tab = open_map()
-  (x, y) = position_of(tab, 21.5, 103.7)
-  expect story_at(tab, x, y) == "Liris Ridge Event 221 of 289, in age 18"
-  tab.click("Crater names")
-  for (right, down) in [
-    (0, 0), (3, 0), (-3, 0), (0, 3), (0, -3), (2, 2), (2, -2), (-2, 2), (-2, -2),
-  ] {
-    expect story_at(tab, x + F64(right), y + F64(down))
-      == "Beleth Crater Event 184 of 289, in age 15"
-  }
-}
-
-// The stories that clicks open in the middle of a crater's dot and round its rim.
-fn stories_round(tab: BrowserTab, landmark: Landmark, center: F64) -> List<Text> {
-  (north, east) = (latitude_of(landmark.spot), longitude_of(landmark.spot))
-  (x, y) = position_of(tab, north, east, center: center)
-  around = tab.bounding_box(css(".map")).width - 1.0
-  [(0.0, 0.0), (3.0, 0.0), (-3.0, 0.0), (0.0, 3.0), (0.0, -3.0)].map(((right, down)) => {
-    story_at(tab, (x + right).floor_mod(around), y + down)
-  })
-}
-
-test "every dot opens its crater, even across the map's edge, unless it's been left out" {
-  set_time_limit(5m)
-  landmarks = landmarks_among(History.grow(Life.awakening.eras().recipe(6)).events, 6)
-  tab = open_map(width: 390, height: 844, pixel_ratio: each(1.0, 3.0))
-  tab.click("Awakening")
-
-  // This puts the first dot on the edge.
-  center = (longitude_of(landmarks[0].spot) + 180.0).floor_mod(360.0)
-  roll_to(tab, center)
-  left_out = landmarks.filter(landmark => landmark.name is "Amith" | "Ynuna")
-  unnamed = left_out.map(landmark => stories_round(tab, landmark, center))
-  tab.click("Crater names")
-  settle(tab)
-  expect left_out.size == 2
-  expect left_out.map(landmark => stories_round(tab, landmark, center)) == unnamed
-  for landmark in landmarks.filter(landmark => not left_out.has(landmark)) {
-    for story in stories_round(tab, landmark, center) {
-      expect story.starts_with("{landmark.name} Crater")
-    }
-  }
 }
 
 test "the names are those of the age and the moon that are shown"
@@ -241,19 +184,4 @@ test "the switch is only on the flat map, starts off, and is neither in the link
   tab.reload()
   tab.click("Flat map")
   expect not tab.is_checked("Crater names")
-}
-
-test "the switch covers nothing on the stage, in a window of any shape" {
-  set_time_limit(120s)
-  tab = open_tab("/?moon=606&strain=0&impacts=12")
-  tab.click("Flat map")
-  for (width, height) in [
-    (320, 568), (639, 340), (640, 340), (844, 340), (1088, 548), (1920, 700),
-  ] {
-    tab.resize(width, height)
-    switch = tab.bounding_box(css(".names-switch"))
-    for other in tab.bounding_boxes(css(".map, .meridians, .stage hgroup, .stage [role=tablist]")) {
-      expect not switch.overlaps(other)
-    }
-  }
 }

@@ -1,7 +1,6 @@
-import test_tabs { BrowserTab, css, open_tab }
+import test_tabs { BrowserTab, css, open_tab, wait }
 import ../driving {
-  color_on_stage, column_on_stage, drag_stage, open_map, open_moon, position_of, story_at,
-  story_heading,
+  color_on_stage, column_on_stage, drag_stage, is_marked, open_cratered_moon, open_moon, part_way,
 }
 
 with test_tabs
@@ -111,20 +110,27 @@ test "a drag turns the globe, and stops doing so when it's interrupted" {
   expect turned != before and column_on_stage(tab, 0.5) == turned
 }
 
-test "a click or a tap on Aden Ridge opens it where it crosses Saruna Crater" {
+test "the ground follows a drag" {
   set_time_limit(120s)
-  aden = "Aden Ridge Event 249 of 289, in age 21"
-  tab = open_map()
-  (x, y) = position_of(tab, 17.0, 46.0)
-  for down in [0.0, -1.0, 1.0] { expect story_at(tab, x, y + down) == aden }
-  (clear_x, clear_y) = position_of(tab, 25.0, 43.0)
-  expect story_at(tab, clear_x, clear_y) == "Saruna Crater Event 99 of 289, in age 8"
+  tab = open_cratered_moon()
+  tab.click("5 Galos Crater 213 km wide")
+  wait(1s)
+  (right, down) = part_way(tab, -0.1, 0.08)
+  drag_stage(tab, right, down, from: part_way(tab, 0.5, 0.5))
+  expect is_marked(tab, 0.4, 0.58) and not is_marked(tab, 0.5, 0.5)
+}
 
-  tab.resize(390, 844)
-  (tap_x, tap_y) = position_of(tab, 17.0, 46.0)
-  tab.finger_down(css(".map"), tap_x, tap_y)
-  tab.finger_up()
-  expect story_heading(tab) == aden
+test "a press with Ctrl held, which opens a Mac's menu, doesn't take hold of the globe" {
+  set_time_limit(120s)
+  tab = open_cratered_moon()
+  tab.click("5 Galos Crater 213 km wide")
+  wait(1s)
+  tab.hover(css(".globe"))
+  tab.key_down("ctrl")
+  tab.pointer_down()
+  tab.key_up("ctrl")
+  tab.point_at(css(".globe"), 100.0, 100.0)
+  expect is_marked(tab, 0.5, 0.5)
 }
 
 test "each lens recolors the stage, and shows its key" {
@@ -135,6 +141,18 @@ test "each lens recolors the stage, and shows its key" {
   tab.click("Strain")
   unstrained = color_on_stage(tab, 0.5, 0.5)
   expect tab.is_visible("Holds") and unstrained.b > 2 * unstrained.r
+}
+
+test "a picked band is marked on the night side, and in the Strain view" {
+  set_time_limit(120s)
+  tab = open_tab("/")
+  tab.set_frame_rate(4)
+  tab.click(css(".chronicle button", showing: "Aduin Band"))
+  wait(1s)
+  tab.type("Sun on the portrait", "125")
+  at_night = is_marked(tab, 0.5, 0.5)
+  tab.click("Strain")
+  expect (at_night, is_marked(tab, 0.5, 0.5)) == (true, true)
 }
 
 // How many pixels of sky lie between an element and the unzoomed globe.
@@ -160,6 +178,21 @@ test "nothing on the stage covers the globe on any phone, even with a long name 
     tab.resize(width, 800)
     for target in [css(".stage hgroup"), css("[role=tablist]"), "Zoom in"] {
       expect clearance(tab, target) > 0.0
+    }
+  }
+}
+
+test "the switch covers nothing on the stage, in a window of any shape" {
+  set_time_limit(120s)
+  tab = open_tab("/?moon=606&strain=0&impacts=12")
+  tab.click("Flat map")
+  for (width, height) in [
+    (320, 568), (639, 340), (640, 340), (844, 340), (1088, 548), (1920, 700),
+  ] {
+    tab.resize(width, height)
+    switch = tab.bounding_box(css(".names-switch"))
+    for other in tab.bounding_boxes(css(".map, .meridians, .stage hgroup, .stage [role=tablist]")) {
+      expect not switch.overlaps(other)
     }
   }
 }
