@@ -23,6 +23,19 @@ test "the sliders are kept in the address, and outlast a reload" {
   expect tab.is_visible("Too weak: the ice holds up to 40 ppm.")
 }
 
+test "End and Home take each force to its limits" {
+  set_time_limit(120s)
+  tab = open_tab("/")
+  for (key, forces, counts) in [
+    ("end", "strain=100&impacts=12&drift=40", "228 cracks and 288 craters"),
+    ("home", "strain=0&impacts=0&drift=0", "0 cracks and 0 craters"),
+  ] {
+    for slider in ["Tidal strain", "Impacts", "Shell drift"] { tab.press_in(slider, key) }
+    wait(1s)
+    expect tab.address() == "/?moon=6&{forces}" and tab.is_visible(counts)
+  }
+}
+
 test "a mangled link keeps the parts that make sense" {
   set_time_limit(120s)
   tab = open_tab("/?moon=-4&strain=101&impacts=lots&drift=40")
@@ -74,6 +87,22 @@ test "a link's bad eras are left out, and the page says so until the link is rep
   wait(1s)
   expect tab.address().ends_with("&strain=75&impacts=4&drift=16&eras=9-100-1-32_20-30-0-0")
   expect not tab.is_visible(warning)
+}
+
+test "a repeated key's warning stays until the moon is changed, and comes back with Back" {
+  set_time_limit(120s)
+  tab = open_tab("/?moon=77&moon=78")
+  expect moon_shown(tab)[3] == "Morion 178 cracks and 96 craters" and tab.is_visible(warning)
+  tab.type("Age", "3")
+  for control in ["Flat map", "Ages"] { tab.click(control) }
+  expect tab.is_visible(warning)
+  tab.type("Age", "24")
+  tab.click("Locked")
+  wait(1s)
+  expect tab.address() == "/?moon=77&strain=72&impacts=2&drift=0"
+  expect tab.is_visible("162 cracks and 48 craters") and not tab.is_visible(warning)
+  tab.back()
+  expect tab.is_visible("178 cracks and 96 craters") and tab.is_visible(warning)
 }
 
 test "a preset sets the forces, and another moon keeps them" {

@@ -1,5 +1,5 @@
 import test_tabs { BrowserTab, becomes_true, css, open_tab, role, wait }
-import ../driving { is_marked, open_cratered_moon, start_era }
+import ../driving { is_marked, open_cratered_moon, start_era, story_heading }
 import ../moon/fate { fate_of }
 import ../moon/history { History }
 import ../moon/recipe { Forces, Preset, Recipe }
@@ -327,6 +327,18 @@ test "a story closes just when the moon's number changes, or the forces of its a
   expect tab.texts(css(".chronicle h2")) == ["Cadoch Band"]
   if each(true, false) { tab.type("Era starts at", "3") } else { tab.click("Another moon") }
   expect tab.texts(css(".chronicle h2")) == ["What happened in age 3"]
+}
+
+test "Back opens a story again that a change of the strain had closed" {
+  set_time_limit(120s)
+  tab = open_story("Cadoch Band", 3)
+  tab.type("Age", "24")
+  tab.type("Tidal strain", "76")
+  expect story_heading(tab) == "" and tab.is_visible("197 cracks and 96 craters")
+  wait(1s)
+  tab.back()
+  expect story_heading(tab) == "Cadoch Band Event 36 of 289, in age 3"
+  expect_buried_by(tab, "198 Saros Crater age 16")
 }
 
 test "a story gives its own age's tide, whichever era is selected" {

@@ -180,6 +180,13 @@ test "one drag of an era's start is one step for Back, and so is removing the er
   expect heading(tab) == "Ages 9 to 16" and link(tab) == freezing
 }
 
+test "an era of one age, after another of one, says that its start has no room to move" {
+  set_time_limit(120s)
+  tab = open_tab("/?eras=2-75-4-16_3-75-4-16")
+  tab.click(css(".eras [role=tab]", text: "2"))
+  expect heading(tab) == "Age 2" and tab.is_visible("No room to move: every era keeps an age.")
+}
+
 test "an era stays selected while its start is moved, even after Back" {
   set_time_limit(120s)
   tab = open_tab("/?strain=0&eras=5-0-1-0")

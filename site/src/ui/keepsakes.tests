@@ -142,6 +142,17 @@ test "a moon that's stopped early in its last age isn't saved as the final moon"
   expect download(tab).name == "sarus-during-age-24-globe.png"
 }
 
+test "a map that's saved after Idian Ridge is watched is named for an unfinished age" {
+  set_time_limit(120s)
+  tab = open_tab("/")
+  tab.set_frame_rate(2)
+  tab.click(css(".chronicle button", showing: "Idian Ridge"))
+  tab.click("Watch it happen")
+  wait(6s)
+  tab.click("Save the flat map")
+  expect download(tab).name == "sarus-during-age-24-map.png"
+}
+
 // Where the lettering in one row of a saved portrait ends, or 0 if it has none. The ground is in
 // the Ages lens, which has no white of its own.
 fn lettering_end(saved: Bitmap, row: Size) -> Int {
@@ -183,6 +194,15 @@ test "a portrait's caption has the name, age and counts that are pictured"
   tab.type("Age", "12")
   tab.click("Save the portrait")
   expect caption_saved(tab) == ["Sarus", "Age 12 of 24, with 112 cracks and 48 craters"]
+}
+
+test "the unmarked shell is saved and captioned as age 0" with Lettering = BlankLettering {} {
+  set_time_limit(120s)
+  tab = open_tab("/")
+  tab.type("Age", "0")
+  tab.click("Save the portrait")
+  expect caption_saved(tab) == ["Sarus", "Age 0 of 24, with 0 cracks and 0 craters"]
+  expect download(tab).name == "sarus-age-0-globe.png"
 }
 
 test "a caption isn't changed by what's done while the portrait is painted"

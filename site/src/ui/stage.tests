@@ -1,6 +1,7 @@
 import test_tabs { BrowserTab, css, open_tab, wait }
 import ../driving {
-  color_on_stage, column_on_stage, drag_stage, is_marked, open_cratered_moon, open_moon, part_way,
+  color_on_stage, column_on_stage, drag_stage, is_marked, open_cratered_moon, open_map, open_moon,
+  story_heading, part_way,
 }
 
 with test_tabs
@@ -47,6 +48,18 @@ test "the sun lights the side that its slider names" {
   tab.type("Sun on the portrait", "90")
   expect tab.is_visible("90° right")
   expect color_on_stage(tab, 0.75, 0.5).r > 140 and color_on_stage(tab, 0.25, 0.5).r < 30
+}
+
+test "the sun's slider goes from 140° left to 140° right, by way of behind you" {
+  set_time_limit(120s)
+  tab = open_tab("/")
+  for (key, reading) in [("home", "140° left"), ("end", "140° right")] {
+    tab.press_in("Sun on the portrait", key)
+    expect tab.texts(css(".looks .reading")) == [reading]
+  }
+
+  tab.type("Sun on the portrait", "0")
+  expect tab.texts(css(".looks .reading")) == ["behind you"]
 }
 
 test "zooming fills the frame with ground, and the keys bring it back" {
@@ -96,6 +109,18 @@ test "the arrow keys look east and west along the map" {
   expect tab.texts(css(".meridians span"))[2].ends_with("°E")
   for _ in 0..2 { tab.press_in(css(".map"), "left") }
   expect tab.texts(css(".meridians span"))[2].ends_with("°W")
+}
+
+test "Enter, the wheel and the + key do nothing on the flat map" {
+  set_time_limit(120s)
+  tab = open_map()
+  tab.press_in(css(".map"), "enter")
+  expect story_heading(tab) == "" and tab.texts(css(".toasts")).join("") == ""
+  tab.scroll_by(css(".map"), 0.0, -100.0)
+  tab.press_in(css(".map"), "+")
+  expect tab.texts(css(".meridians span")) == ["180°", "90°W", "0°", "90°E", "180°"]
+  tab.click("Portrait")
+  expect tab.is_visible(css(".stage.unzoomed"))
 }
 
 test "a drag turns the globe, and stops doing so when it's interrupted" {

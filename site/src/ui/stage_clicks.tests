@@ -1,8 +1,8 @@
 // Which story a click, a tap or Enter on the stage opens.
 import test_tabs { BrowserTab, css, open_tab, wait }
 import ../driving {
-  click_stage, is_marked, open_cratered_moon, open_map, open_named_map, part_way, position_of,
-  roll_to, settle, story_at, story_heading,
+  click_stage, drag_stage, is_marked, open_cratered_moon, open_map, open_named_map, part_way,
+  position_of, roll_to, settle, story_at, story_heading,
 }
 import ../moon/eras { Life }
 import ../moon/history { History }
@@ -88,6 +88,19 @@ test "a click or a tap on Aden Ridge opens it where it crosses Saruna Crater" {
   tab.finger_down(css(".map"), tap_x, tap_y)
   tab.finger_up()
   expect story_heading(tab) == aden
+}
+
+test "a click on either edge of the map opens the ridge that's on both" {
+  set_time_limit(120s)
+  tab = open_map()
+  drag_stage(tab, 296.0)
+  meridians = tab.texts(css(".meridians span"))
+  expect meridians.first() == "46°E" and meridians.last() == "46°E"
+  (width, y) = part_way(tab, 1.0, (90.0 - 17.0) / 180.0)
+  for x in [0.0, width - 1.0] {
+    expect story_at(tab, x, y) == "Aden Ridge Event 249 of 289, in age 21"
+    tab.click("Close the story")
+  }
 }
 
 test "a click on Agys's dot opens its story" {
