@@ -2,7 +2,7 @@
 import ./bounds { Block }
 import ./crack { Crack }
 import ./history { Event }
-import ./sphere { Chart, Vector, distance }
+import ./sphere { Vector }
 
 // Where the ice at `point` was before this event, or none if this event made it.
 pub fn rewind(event: Event, point: Vector) -> Vector? {
@@ -113,40 +113,4 @@ fn close(crack: Crack, opening: F64, edit places: [Vector]) -> Bool {
   }
 
   has_moved
-}
-
-spec fn is_on_ridge_after(events: [Event], index: Size, point: Vector) -> Bool {
-  youngest_over(events, point) is some(maker) and maker > index and events[maker].is_ridge()
-}
-
-// The ridge that holds the first of these points to be on one that's younger than an event.
-pub fn first_ridge_after(events: [Event], index: Size, points: [Vector]) -> Int? {
-  require index < events.size
-
-  claim match points.first_where(point => is_on_ridge_after(events, index, point)) {
-    some(point) => result == youngest_over(events, point)
-    none => result is none
-  }
-
-  younger = events[index + 1..]
-  for point in points {
-    proof older_never_cuts_younger(events, index + 1, point)
-    if maker_of(younger, point) is some(later) and younger[later].is_ridge() {
-      return index + 1 + later
-    }
-  }
-
-  none
-}
-
-// The maker of the ground at `point`. If that's the original shell, it's that of the nearest ground
-// within `tolerance`, since a thin crack is hard to point at.
-pub fn maker_near(events: [Event], point: Vector, tolerance: F64) -> Int? {
-  for ring in 0..=8 {
-    for place in Chart.upright(point).circle(tolerance * F64(ring) / 8.0, 32) {
-      if maker_of(events, place) is some(index) { return index }
-    }
-  }
-
-  none
 }

@@ -1,5 +1,5 @@
 import ./samples { band, crater_at, north_by }
-import ./sphere { point_at }
+import ./sphere { distance, point_at }
 
 test "a band splits an older crater, and pushes its halves apart" {
   side = each(1.0, -1.0)
@@ -28,9 +28,4 @@ test "a crack that passes beside a crater moves it" {
 test "a band that's half open is half as wide" {
   events = [Event { ..band(), growth: 0.5 }]
   expect maker_of(events, north_by(0.014)) == 0 and maker_of(events, north_by(0.016)) is none
-}
-
-test "a near miss finds a feature, and a wide one doesn't" {
-  expect maker_near([band()], north_by(0.04), 0.02) == 0
-  expect maker_near([band()], north_by(0.06), 0.02) is none
 }

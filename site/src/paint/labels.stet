@@ -18,6 +18,9 @@ pub data Plot { left: Int, top: Int, width: Size, height: Size }
 // The dot is at `x` and `y`, and the name fills `plot`. `index` is the crater's event.
 pub data Label { index: Size, name: Text, x: F64, y: F64, plot: Plot }
 
+// The labels of one picture. The map and the type's size are in that picture's own pixels.
+pub data Labeling { labels: List<Label>, map: FlatMap, type_size: F64 }
+
 // `width_of` measures a name in type of that size.
 pub fn lay_out(
   landmarks: [Landmark],
@@ -48,11 +51,11 @@ pub fn shifts_on(map: FlatMap) -> List<F64> {
 }
 
 // The crater whose dot, with its outline, reaches into a pixel. Later dots lie over earlier ones.
-pub fn dot_on(labels: [Label], map: FlatMap, type_size: F64, column: Int, row: Int) -> Size? {
-  labels.last_where(label => {
-    shifts_on(map).any(shift => {
+pub fn Labeling.dot_on(self, column: Int, row: Int) -> Size? {
+  @labels.last_where(label => {
+    shifts_on(@map).any(shift => {
       gap_to(column, label.x + shift).hypot(gap_to(row, label.y))
-        < (dot_radius + outline_width) * type_size
+        < (dot_radius + outline_width) * @type_size
     })
   })?.index
 }

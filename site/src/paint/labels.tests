@@ -49,9 +49,9 @@ test "names don't overlap across the map's edges" {
 test "a dot takes just the pixels that it reaches, and the one on top takes any that are shared" {
   // These are at 241 across, and 329 and 333 down. With their outlines, they have a radius of 6.2.
   labels = labels_at([("Agys", -74.5, -59.75), ("Ulis", -76.5, -59.75)])
-  expect [233, 234, 247, 248].map(column => dot_on(labels, chart, 20.0, column, 333))
-    == [none, 1, 1, none]
-  expect [321, 322, 325, 326, 339, 340].map(row => dot_on(labels, chart, 20.0, 241, row))
+  labeling = Labeling { labels, map: chart, type_size: 20.0 }
+  expect [233, 234, 247, 248].map(column => labeling.dot_on(column, 333)) == [none, 1, 1, none]
+  expect [321, 322, 325, 326, 339, 340].map(row => labeling.dot_on(241, row))
     == [none, 0, 0, 1, 1, none]
 }
 

@@ -2,10 +2,12 @@ import math { tau }
 import random
 import ../moon/crack { Crack }
 import ../moon/history { History }
+import ../moon/landmarks { Landmark }
 import ../moon/recipe { Drift, Seed }
 import ../moon/samples { band, crater_at, equator_crack, north_by, steady }
-import ../moon/sphere { Chart, latitude_of, longitude_of, point_at }
-import ../moon/strata { follow, maker_of }
+import ../moon/sphere { latitude_of, longitude_of, point_at }
+import ../moon/strata { follow }
+import ./labels { lay_out }
 import ./projection { Camera }
 
 // On these, a pixel in the middle is 0.01 moon radii high, and 0°N 0°E is at 314.16 and 157.08.
@@ -57,6 +59,21 @@ test "a click right on a ridge keeps to it, and the shell and the sky are as the
   expect target_north_by(globe_frame, ridges, -7.0) == :scar(0)
   expect target_north_by(globe_frame, ridges, -9.0) == :shell
   expect target_north_by(globe_frame, ridges, -101.0) == :sky
+}
+
+test "a dot comes before the ridge that's under it, on a canvas that's finer than the page" {
+  events = [crater_at(north_by(0.0)), ridge_through(north_by(0.0)), ridge_through(north_by(0.06))]
+  map = FlatMap { center: 0.0, width: 1257, height: 628 }
+  labels = lay_out([Landmark { index: 0, name: "Agys", spot: north_by(0.0) }], map, 26.0, _ => 50.0)
+  named = Frame { ..map_frame, labeling: Labeling { labels, map, type_size: 26.0 } }
+  expect target_north_by(map_frame, events, 0.0) == :scar(1)
+  expect [0.0, 3.5, 5.5].map(pixels => target_north_by(named, events, pixels))
+    == [:scar(0), :scar(0), :scar(2)]
+}
+
+test "a near miss finds a feature, and a wide one doesn't" {
+  expect maker_near([band()], north_by(0.04), 0.02) == 0
+  expect maker_near([band()], north_by(0.06), 0.02) is none
 }
 
 test "the 2 pixels are the screen's, even where the map is stretched" {
@@ -112,7 +129,7 @@ test "a click that's near a ridge, on an older crater or band, opens a ridge tha
     (ridge_x, ridge_y) = position_in(frame, place)
     (miss, angle) = (1.7 * rng.float(), tau * rng.float())
     (x, y) = (ridge_x + miss * angle.cos(), ridge_y + miss * angle.sin())
-    under = maker_of(events, (frame.pixel_at(x, y) else continue).0) else continue
+    under = maker_of(events, frame.ground_clicked(x, y) else continue) else continue
     if under >= index or ridge_at(events, under) is not none { continue }
 
     :scar(opened) = frame.target_at(events, x, y) else panic("no scar was opened")

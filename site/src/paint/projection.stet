@@ -61,9 +61,13 @@ pub data FlatMap { center: F64, width: Size, height: Size } where width >= 2 and
 
 // The first and last columns both lie on the meridian opposite the center.
 pub fn FlatMap.ground_at(self, column: Size, row: Size) -> Vector {
-  columns_around = @width - 1
-  longitude = @center - 180.0 + 360.0 * F64(column % columns_around) / F64(columns_around)
-  point_at(90.0 - 180.0 * (F64(row) + 0.5) / F64(@height), longitude)
+  (x, y) = (F64(column % (@width - 1)) + 0.5, F64(row) + 0.5)
+  ground_on_map(@center, F64(@width), F64(@height), x, y)
+}
+
+// The ground at any position on such a map, whose size needn't be a round number of pixels.
+pub fn ground_on_map(center: F64, width: F64, height: F64, x: F64, y: F64) -> Vector {
+  point_at(90.0 - 180.0 * y / height, center - 180.0 + 360.0 * (x - 0.5) / (width - 1.0))
 }
 
 // The reverse of `ground_at`, in pixels from the top left corner. A pixel's middle is at a half.

@@ -2,7 +2,7 @@
 import browser
 import math { tau }
 import ../moon/landmarks { Landmark }
-import ../paint/labels { Label, dot_radius, lay_out, outline_width, shifts_on }
+import ../paint/labels { Label, Labeling, dot_radius, lay_out, outline_width, shifts_on }
 import ../paint/projection { FlatMap }
 import ../paint/shot { Shot }
 
@@ -34,14 +34,12 @@ pub fn name_stamps(
   height: Size,
   type_size: F64,
 ) -> List<Stamp> {
-  :map(center) = shot.framing else return []
-  if landmarks.is_empty() { return [] }
-  map = FlatMap { center, width, height }
+  Labeling { labels, map, .. } = labeling_of(landmarks, shot, width, height, type_size) else return []
   dot = draw_dot(type_size)
   middle = F64(dot.width) / 2.0
 
   var names = List<Stamp>(), dots = List<Stamp>()
-  for label in labels_on(map, landmarks, type_size) {
+  for label in labels {
     sheet = draw_name(label, type_size)
     for shift in shifts_on(map) {
       // Lettering would blur if it fell between pixels.
@@ -59,10 +57,14 @@ pub fn name_stamps(
   names + dots
 }
 
-// The names that fit on a map, as this browser measures them.
-pub fn labels_on(map: FlatMap, landmarks: [Landmark], type_size: F64) -> List<Label> {
+// The names that fit on a picture, as this browser measures them. Only a flat map has any.
+pub fn labeling_of(landmarks: [Landmark], shot: Shot, width: Size, height: Size, type_size: F64) -> Labeling? {
+  :map(center) = shot.framing else return none
+  if landmarks.is_empty() { return none }
+  map = FlatMap { center, width, height }
   ruler = pen_for(OffscreenCanvas(1, 1), type_size)
-  lay_out(landmarks, map, type_size, name => ruler.measure_text(name).width)
+  labels = lay_out(landmarks, map, type_size, name => ruler.measure_text(name).width)
+  Labeling { labels, map, type_size }
 }
 
 // White with a dark outline shows on any ground.

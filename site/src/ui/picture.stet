@@ -2,11 +2,10 @@
 // once the changes stop.
 import browser
 import ../moon/landmarks { Landmark }
-import ../paint/labels { dot_on }
-import ../paint/projection { FlatMap }
+import ../paint/labels { Labeling }
 import ../paint/shot { Shot }
 import ./darkroom { develop }
-import ./lettering { labels_on, name_stamps }
+import ./lettering { labeling_of, name_stamps }
 
 const most_pixels = 3_500_000.0
 const fewest_draft_pixels = 14_000.0
@@ -74,21 +73,9 @@ fn type_size_on(canvas: HTMLCanvasElement, width: Size) -> F64 {
   type_pixels * F64(width) / F64(max(canvas.client_width, 1))
 }
 
-// The crater whose dot a picture shows at a position, which is in the page's pixels.
-pub fn dot_at(
-  canvas: HTMLCanvasElement,
-  shot: Shot,
-  landmarks: [Landmark],
-  x: F64,
-  y: F64,
-) -> Size? {
-  :map(center) = shot.framing else return none
-  map = FlatMap { center, width: canvas.width, height: canvas.height }
-  type_size = type_size_on(canvas, map.width)
-  box = canvas.get_bounding_client_rect()
-  column = (x * F64(map.width) / box.width).to_int_clamped(0, map.width - 1)
-  row = (y * F64(map.height) / box.height).to_int_clamped(0, map.height - 1)
-  dot_on(labels_on(map, landmarks, type_size), map, type_size, column, row)
+// The names as a Picture's canvas has them.
+pub fn labeling_on(canvas: HTMLCanvasElement, shot: Shot, landmarks: [Landmark]) -> Labeling? {
+  labeling_of(landmarks, shot, canvas.width, canvas.height, type_size_on(canvas, canvas.width))
 }
 
 // Shrinks a size, keeping its shape, until it has about that many pixels at most.

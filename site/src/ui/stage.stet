@@ -12,7 +12,7 @@ import ../state/choosing
 import ../state/making
 import ../state/playback
 import ../state/viewing { Plate }
-import ./picture { Picture, dot_at }
+import ./picture { Picture, labeling_on }
 
 pub view Stage() {
   <section
@@ -104,11 +104,8 @@ fn choose_in_middle() {
 fn choose_at(x: F64, y: F64, width: F64, height: F64) {
   choosing.clear()
   shot = viewing.shot_of(viewing.plate)
-  if dot_at(stage_canvas(), shot, viewing.landmarks, x, y) is some(crater) {
-    return choosing.choose(crater)
-  }
-
-  frame = Frame { framing: shot.framing, width, height }
+  labeling = labeling_on(stage_canvas(), shot, viewing.landmarks)
+  frame = Frame { framing: shot.framing, width, height, labeling }
   match frame.target_at(playback.events, x, y) {
     :scar(index) => choosing.choose(index)
     :shell => toasts.show("That's the original shell, older than every scar.", duration: 3s)
