@@ -6,13 +6,13 @@ import { gpuFlags, withPage } from "./support/chromium.mjs";
 
 await withPage("/", gpuFlags, async page => {
   for (const button of ["Save the flat map", "Save the portrait"]) {
-    const whole = await page.save(button);
+    const intact = await page.save(button);
     for (const delay of [400, 800, 1200]) {
       const file = await page.save(button, () => sleep(delay).then(page.resetGraphics));
-      assert(!file || file.equals(whole), `${button}: a reset after ${delay} ms spoiled the file.`);
+      assert(!file || file.equals(intact), `${button}: a reset after ${delay} ms spoiled it.`);
     }
 
     await page.settle();
-    assert((await page.save(button)).equals(whole), `${button}: saving again gave another file.`);
+    assert((await page.save(button)).equals(intact), `${button}: saving again gave another file.`);
   }
 });

@@ -1,5 +1,5 @@
 #!/usr/bin/env node
-// After a reset of the graphics, both pictures come back by themselves, whole and as they were.
+// After a reset of the graphics, both pictures come back by themselves, complete and as they were.
 import assert from "node:assert";
 import { setTimeout as sleep } from "node:timers/promises";
 import { gpuFlags, withPage } from "./support/chromium.mjs";

@@ -20,21 +20,21 @@ type Projection = globe(Globe, sun: Vector) | map(FlatMap)
 
 data Scene { shot: Shot, projection: Projection, layers: List<Layer>, tide: Tide }
 
-// Some whole rows of a picture, with four bytes for each pixel.
-data Strip { width: Size, top: Size, bytes: List<u8> }
+// Some rows of a picture, with four bytes for each pixel.
+data Rows { width: Size, top: Size, bytes: List<u8> }
 
 // The rows from `top` up to `bottom` of a picture, as red, green, blue and alpha.
 export fn paint_rows(shot: Shot, width: Size, height: Size, top: Size, bottom: Size) -> List<u8> {
   tide = Tide.during(shot.recipe, max(age_at(shot.tick), 1))
   scene = Scene { shot, projection: project(shot, width, height), layers: layers_of(shot), tide }
-  var strip = Strip { width, top, bytes: List.filled(4 * width * (bottom - top), u8(255)) }
+  var rows = Rows { width, top, bytes: List.filled(4 * width * (bottom - top), u8(255)) }
   for row in top..bottom by tile_size {
     for column in 0..width by tile_size {
-      scene.paint_tile(edit strip, column, row, min(row + tile_size, bottom))
+      scene.paint_tile(edit rows, column, row, min(row + tile_size, bottom))
     }
   }
 
-  take strip.bytes
+  take rows.bytes
 }
 
 fn project(shot: Shot, width: Size, height: Size) -> Projection {
@@ -69,15 +69,15 @@ fn layer_for(event: Event, shot: Shot) -> Layer {
   Layer { event, weathering: 1.0 - (-ages_since / weathering_ages).exp() }
 }
 
-fn Scene.paint_tile(self, edit strip: Strip, left: Size, top: Size, bottom: Size) {
+fn Scene.paint_tile(self, edit rows: Rows, left: Size, top: Size, bottom: Size) {
   var probes = List<Probe>(), pixels = List<(Size, Size, Vector)>()
   for row in top..bottom {
-    for column in left..min(left + tile_size, strip.width) {
+    for column in left..min(left + tile_size, rows.width) {
       if @probe_at(column, row) is some(probe) {
         pixels.push((column, row, probe.place))
         probes.push(probe)
       } else {
-        strip.put(column, row, @backdrop(column, row))
+        rows.put(column, row, @backdrop(column, row))
       }
     }
   }
@@ -86,7 +86,7 @@ fn Scene.paint_tile(self, edit strip: Strip, left: Size, top: Size, bottom: Size
   shell_tint = if @shot.lens is :ages { Tint { color: lens.undated, amount: 1.0 } } else { Tint {} }
   for i, (column, row, ground) in pixels {
     probes[i].meet_shell(@shot.recipe.seed, shell_tint)
-    strip.put(column, row, @shade(probes[i], ground, column, row))
+    rows.put(column, row, @shade(probes[i], ground, column, row))
   }
 }
 
@@ -133,7 +133,7 @@ fn Scene.backdrop(self, column: Size, row: Size) -> Color {
   sky_at(right * pixel_size, up * pixel_size, pixel_size, sun)
 }
 
-fn Strip.put(edit self, column: Size, row: Size, color: Color) {
+fn Rows.put(edit self, column: Size, row: Size, color: Color) {
   at = 4 * ((row - @top) * @width + column)
   @bytes[at] = to_byte(color.red)
   @bytes[at + 1] = to_byte(color.green)

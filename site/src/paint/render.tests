@@ -114,9 +114,9 @@ test "in any picture, a feature is painted as it would be if nothing had come be
     probe = bare.probe_at(column, 350) else continue
     maker = sole_maker(events, probe.place, 2.0 * probe.blur) else continue
     younger = Scene { ..bare, layers: events[maker..].map(event => layer_for(event, shot)) }
-    var strip = Strip { width: 2000, top: 350, bytes: List.filled(4 * 2000, u8(255)) }
-    younger.paint_tile(edit strip, column, 350, 351)
-    expect pixel == strip.bytes[4 * column..][..4]
+    var rows = Rows { width: 2000, top: 350, bytes: List.filled(4 * 2000, u8(255)) }
+    younger.paint_tile(edit rows, column, 350, 351)
+    expect pixel == rows.bytes[4 * column..][..4]
     makers.add(maker)
   }
 
@@ -127,11 +127,11 @@ test "in any picture, a feature is painted as it would be if nothing had come be
 fn middle_pixels(shot: Shot, row: Size) -> List<(Probe, List<u8>)> {
   tide = Tide.during(shot.recipe, 24)
   scene = Scene { shot, projection: project(shot, 4000, 2000), layers: layers_of(shot), tide }
-  var strip = Strip { width: 4000, top: row, bytes: List.filled(4 * 4000, u8(255)) }
-  scene.paint_tile(edit strip, 1994, row, row + 1)
+  var rows = Rows { width: 4000, top: row, bytes: List.filled(4 * 4000, u8(255)) }
+  scene.paint_tile(edit rows, 1994, row, row + 1)
   List.filled_by(tile_size, i => {
     probe = scene.probe_at(1994 + i, row) else panic("the middle is ground")
-    (probe, copy strip.bytes[4 * (1994 + i)..][..4])
+    (probe, copy rows.bytes[4 * (1994 + i)..][..4])
   })
 }
 

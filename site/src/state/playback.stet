@@ -21,6 +21,8 @@ pub live is_partway = if @is_playing {
   not timeline.is_age_finished(making.history, @tick)
 }
 
+pub live words_before_age = if @is_partway { "During age" } else { "Age" }
+
 // All that has happened so far, oldest first.
 pub live events = events_at(making.history, @tick)
 

@@ -1,6 +1,7 @@
 // Shares out the painting of a picture among the device's cores.
 import browser
 import worker
+import ../moon/landmarks { Landmark }
 import ../paint/render
 import ../paint/shot { Shot }
 
@@ -9,6 +10,10 @@ import ../paint/shot { Shot }
 const fewest_pixels_per_strip = 15_000
 const most_pixels_per_strip = 60_000
 const most_workers = 8
+
+// A picture to show or save. The names go with the shot, so that they're never ahead of the ground
+// that's been painted.
+pub data Order { shot: Shot, width: Size, height: Size, landmarks: List<Landmark>, type_size: F64 }
 
 data Strip { top: Int, pixels: ImageData }
 
@@ -33,16 +38,20 @@ pub fn develop(shot: Shot, width: Size, height: Size, is_wanted: fn() -> Bool) -
 
   // A reset of the browser's graphics wipes every canvas, so the strips wait outside one until now.
   sheet = OffscreenCanvas(width, height)
-  pen = sheet.get_context("2d") else panic("a new canvas has a 2D context")
+  pen = pen_of(sheet)
   for strip in painted { pen.put_image_data(strip.pixels, 0, strip.top) }
   sheet
 }
 
-// Whether a developed sheet still has all of its strips. They're opaque and run right across it, so
-// one column shows any that a reset has wiped.
-pub fn is_whole(sheet: OffscreenCanvas) -> Bool {
-  pen = sheet.get_context("2d") else return false
-  column = pen.get_image_data(0, 0, 1, sheet.height) catch _ { return false }
+// A canvas refuses a 2D context only if it already has another kind, which would be a bug here.
+pub fn pen_of(sheet: OffscreenCanvas) -> OffscreenCanvasRenderingContext2D {
+  sheet.get_context("2d") else panic("every canvas is 2D")
+}
+
+// A developed sheet's strips are opaque and run right across it, so one column shows any that a
+// reset has wiped.
+pub fn has_every_row(sheet: OffscreenCanvas) -> Bool {
+  column = pen_of(sheet).get_image_data(0, 0, 1, sheet.height) catch _ { return false }
   column.data.list().chunks(4).all(pixel => pixel[3] > 0)
 }
 

@@ -8,8 +8,8 @@ import ../paint/shot { Shot }
 import ../state/making
 import ../state/playback
 import ../state/viewing { Plate }
-import ./darkroom { develop, is_whole }
-import ./lettering { Lettering, name_stamps }
+import ./darkroom { Order, develop, has_every_row, pen_of }
+import ./lettering { Caption, add_caption, add_names }
 
 const print_type_size = 40.0
 
@@ -17,6 +17,10 @@ table print_size(plate: Plate) -> (Size, Size) {
   :globe => (2048, 2048)
   :map   => (4096, 2048)
 }
+
+// All that goes into a saved file. It's read at the press, since the moon may be changed while it's
+// being painted.
+data Print { order: Order, caption: Caption?, file_name: Text }
 
 pub view Keepsakes() {
   <section class="keepsakes" aria-label="Keep this moon">
@@ -40,45 +44,37 @@ pub view Keepsakes() {
 action save(plate: Plate) {
   skip if running for plate
 
-  // All of this is read before the wait, since the moon may be changed while it's being painted.
+  print = print_of(plate)
+  match await png_of(print) {
+    some(png) => Files.download(File([png], print.file_name, type: "image/png"))
+    none => toasts.show("This browser couldn't make the picture.", kind: :error)
+  }
+}
+
+fn print_of(plate: Plate) -> Print {
   shot = Shot { ..viewing.shot_of(plate), chosen: none }
-  (name, tally, landmarks) = (making.name, Tally.of(playback.events), viewing.landmarks)
-  time = if playback.is_partway { "During age {playback.age}" } else { "Age {playback.age}" }
   (width, height) = print_size(plate)
-
-  sheet = await develop(shot, width, height, () => true) else return
-  if plate is :globe {
-    add_caption(sheet, name, "{time} of {last_age}, with {tally.in_words()}")
+  time = "{playback.words_before_age} {playback.age}"
+  detail = "{time} of {last_age}, with {Tally.of(playback.events).in_words()}"
+  Print {
+    order: Order { shot, width, height, landmarks: viewing.landmarks, type_size: print_type_size },
+    caption: if plate is :globe { Caption { title: making.name, detail } } else { none },
+    file_name: "{making.name} {time} {plate.name}.png".lower_ascii().replace(" ", "-"),
   }
-
-  pen = sheet.get_context("2d") else return
-  for stamp in name_stamps(landmarks, shot, width, height, print_type_size) {
-    pen.draw_image(stamp.sheet, stamp.x, stamp.y)
-  }
-
-  png = await png_of(sheet)
-    else return toasts.show("This browser couldn't make the picture.", kind: :error)
-
-  file_name = "{name} {time} {plate.name}.png".lower_ascii().replace(" ", "-")
-  Files.download(File([png], file_name, type: "image/png"))
 }
 
-// A browser makes a PNG even of a sheet that a reset of its graphics has just wiped. The sheet is
-// checked afterward, since a reset can come at any moment.
-fn png_of(sheet: OffscreenCanvas) -> Blob? {
+// This is none if the browser couldn't make all of the picture.
+fn png_of(print: Print) -> Blob? {
+  order = print.order
+  sheet = try await develop(order.shot, order.width, order.height, () => true)
+  if print.caption is some(caption) { add_caption(sheet, caption) }
+  pen = pen_of(sheet)
+  add_names(order, (stamp, x, y) => pen.draw_image(stamp, x, y))
+
+  // A browser makes a PNG even of a sheet that a reset of its graphics has just wiped. The sheet is
+  // checked afterward, since a reset can come at any moment.
   png = await sheet.convert_to_blob(type: "image/png") catch _ { return none }
-  if is_whole(sheet) { png } else { none }
-}
-
-fn add_caption(sheet: OffscreenCanvas, title: Str, detail: Str) {
-  pen = sheet.get_context("2d") else return
-  pen.shadow_color = "black"
-  pen.shadow_blur = 14
-  pen.fill_style = "#eef4fa"
-  pen.font = "italic 96px Palatino, Georgia, serif"
-  Lettering.write(pen, title, 64, sheet.height - 112)
-  pen.font = "30px system-ui, sans-serif"
-  Lettering.write(pen, detail, 66, sheet.height - 56)
+  if has_every_row(sheet) { png } else { none }
 }
 
 fn copy_link() {

@@ -6,6 +6,7 @@ import ../moon/timeline { end_of }
 import ../paint/projection { Camera }
 import ../paint/render { paint_rows }
 import ../paint/shot { Shot, usual_sun }
+import ./lettering { Lettering }
 
 with test_tabs
 

@@ -1,10 +1,9 @@
 // Writing on a picture.
 import browser
 import math { tau }
-import ../moon/landmarks { Landmark }
 import ../paint/labels { Label, Labeling, dot_radius, lay_out, outline_width, shifts_on }
 import ../paint/projection { FlatMap }
-import ../paint/shot { Shot }
+import ./darkroom { Order, pen_of }
 
 // This is a part of the type's size.
 const baseline_depth = 0.9
@@ -22,54 +21,54 @@ pub CanvasLettering is Lettering {
   }
 }
 
-// A small picture, and where its top left corner goes on a large one.
-pub data Stamp { sheet: OffscreenCanvas, x: F64, y: F64 }
+pub data Caption { title: Text, detail: Text }
 
-// The names and dots for a picture of that size, which has none unless it's a flat map. A clear
-// sheet as large as the picture would be simpler, but slows playback on a fine screen.
-pub fn name_stamps(
-  landmarks: [Landmark],
-  shot: Shot,
-  width: Size,
-  height: Size,
-  type_size: F64,
-) -> List<Stamp> {
-  Labeling { labels, map, .. } = labeling_of(landmarks, shot, width, height, type_size) else return []
-  dot = draw_dot(type_size)
-  middle = F64(dot.width) / 2.0
+pub fn add_caption(sheet: OffscreenCanvas, caption: Caption) {
+  pen = pen_of(sheet)
+  pen.shadow_color = "black"
+  pen.shadow_blur = 14
+  pen.fill_style = "#eef4fa"
+  pen.font = "italic 96px Palatino, Georgia, serif"
+  Lettering.write(pen, caption.title, 64, sheet.height - 112)
+  pen.font = "30px system-ui, sans-serif"
+  Lettering.write(pen, caption.detail, 66, sheet.height - 56)
+}
 
-  var names = List<Stamp>(), dots = List<Stamp>()
+// Puts an order's names and dots on its picture, as small sheets. A clear sheet as large as the
+// picture would be simpler, but slows playback on a fine screen. `stamp` draws a sheet with its top
+// left corner at a position, since the pens of a shown picture and a saved one differ in type.
+pub fn add_names(order: Order, stamp: fn(OffscreenCanvas, F64, F64)) {
+  Labeling { labels, map, type_size } = labeling_of(order) else return
   for label in labels {
-    sheet = draw_name(label, type_size)
+    name = draw_name(label, type_size)
     for shift in shifts_on(map) {
       // Lettering would blur if it fell between pixels.
-      names.push(Stamp {
-        sheet,
-        x: F64(label.plot.left) + (shift + 0.5).floor(),
-        y: F64(label.plot.top),
-      })
-
-      dots.push(Stamp { sheet: dot, x: label.x + shift - middle, y: label.y - middle })
+      stamp(name, F64(label.plot.left) + (shift + 0.5).floor(), F64(label.plot.top))
     }
   }
 
   // The dots go on last, so that no other crater's name can hide one.
-  names + dots
+  dot = draw_dot(type_size)
+  middle = F64(dot.width) / 2.0
+  for label in labels {
+    for shift in shifts_on(map) { stamp(dot, label.x + shift - middle, label.y - middle) }
+  }
 }
 
 // The names that fit on a picture, as this browser measures them. Only a flat map has any.
-pub fn labeling_of(landmarks: [Landmark], shot: Shot, width: Size, height: Size, type_size: F64) -> Labeling? {
+pub fn labeling_of(order: Order) -> Labeling? {
+  Order { shot, width, height, landmarks, type_size } = order
   :map(center) = shot.framing else return none
   if landmarks.is_empty() { return none }
   map = FlatMap { center, width, height }
-  ruler = pen_for(OffscreenCanvas(1, 1), type_size)
+  ruler = pen_for_names(OffscreenCanvas(1, 1), type_size)
   labels = lay_out(landmarks, map, type_size, name => ruler.measure_text(name).width)
   Labeling { labels, map, type_size }
 }
 
 // White with a dark outline shows on any ground.
-fn pen_for(sheet: OffscreenCanvas, type_size: F64) -> OffscreenCanvasRenderingContext2D {
-  pen = sheet.get_context("2d") else panic("a new canvas has a 2D context")
+fn pen_for_names(sheet: OffscreenCanvas, type_size: F64) -> OffscreenCanvasRenderingContext2D {
+  pen = pen_of(sheet)
   pen.font = "600 {type_size}px system-ui, sans-serif"
   pen.text_align = :center
   pen.fill_style = "white"
@@ -81,7 +80,7 @@ fn pen_for(sheet: OffscreenCanvas, type_size: F64) -> OffscreenCanvasRenderingCo
 
 fn draw_name(label: Label, type_size: F64) -> OffscreenCanvas {
   sheet = OffscreenCanvas(label.plot.width, label.plot.height)
-  pen = pen_for(sheet, type_size)
+  pen = pen_for_names(sheet, type_size)
   (x, y) = (label.plot.width / 2, (baseline_depth * type_size).round().to_int_clamped(0))
   pen.stroke_text(label.name, x, y)
   Lettering.write(pen, label.name, x, y)
@@ -91,7 +90,7 @@ fn draw_name(label: Label, type_size: F64) -> OffscreenCanvas {
 fn draw_dot(type_size: F64) -> OffscreenCanvas {
   middle = ((dot_radius + outline_width) * type_size).ceil().to_int_clamped(1)
   sheet = OffscreenCanvas(2 * middle, 2 * middle)
-  pen = pen_for(sheet, type_size)
+  pen = pen_for_names(sheet, type_size)
   pen.arc(middle, middle, dot_radius * type_size, 0, tau)
   pen.stroke()
   pen.fill()

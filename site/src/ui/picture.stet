@@ -4,17 +4,14 @@ import browser
 import ../moon/landmarks { Landmark }
 import ../paint/labels { Labeling }
 import ../paint/shot { Shot }
-import ./darkroom { develop }
-import ./lettering { labeling_of, name_stamps }
+import ./darkroom { Order, develop }
+import ./lettering { add_names, labeling_of }
 
 const most_pixels = 3_500_000.0
 const fewest_draft_pixels = 14_000.0
 const most_draft_pixels = 600_000.0
 const pause_before_sharpening = 90ms
 const type_pixels = 13.0
-
-// The names go with the shot, so that they're never ahead of the ground that's been painted.
-data Order { shot: Shot, width: Size, height: Size, landmarks: List<Landmark>, type_size: F64 }
 
 // `draft_ms` is how long a draft should take.
 pub view Picture(shot: Shot, landmarks: [Landmark] = [], draft_ms: F64 = 55.0, ...canvas) {
@@ -75,7 +72,8 @@ fn type_size_on(canvas: HTMLCanvasElement, width: Size) -> F64 {
 
 // The names as a Picture's canvas has them.
 pub fn labeling_on(canvas: HTMLCanvasElement, shot: Shot, landmarks: [Landmark]) -> Labeling? {
-  labeling_of(landmarks, shot, canvas.width, canvas.height, type_size_on(canvas, canvas.width))
+  (width, height) = (canvas.width, canvas.height)
+  labeling_of(Order { shot, width, height, landmarks, type_size: type_size_on(canvas, width) })
 }
 
 // Shrinks a size, keeping its shape, until it has about that many pixels at most.
@@ -90,12 +88,9 @@ fn fit(width: F64, height: F64, pixels: F64) -> (Size, Size) {
 fn show(canvas: HTMLCanvasElement, sheet: OffscreenCanvas, order: Order) {
   if canvas.width != order.width { canvas.width = order.width }
   if canvas.height != order.height { canvas.height = order.height }
-  pen = canvas.get_context("2d") else return
+  pen = canvas.get_context("2d") else panic("every canvas is 2D")
   pen.draw_image(sheet, 0, 0, order.width, order.height)
 
   // The names go on at full size, so they're sharp even on a draft.
-  Order { shot, width, height, landmarks, type_size } = order
-  for stamp in name_stamps(landmarks, shot, width, height, type_size) {
-    pen.draw_image(stamp.sheet, stamp.x, stamp.y)
-  }
+  add_names(order, (stamp, x, y) => pen.draw_image(stamp, x, y))
 }

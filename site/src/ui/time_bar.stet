@@ -27,7 +27,7 @@ pub view TimeBar() {
       <AgeSlider/>
     </div>
     <p class="age">
-      if playback.is_partway { "During age " } else { "Age " }
+      "{playback.words_before_age} "
       <strong>"{playback.age}"</strong>
       if not playback.is_partway { " of {last_age}" }
     </p>
