@@ -18,7 +18,7 @@ view Page() {
   <main class="observatory dark" on.keydown.escape={choosing.clear()}>
     <header class="masthead">
       <h1>"The Cracked Ice Moon"</h1>
-      if making.is_link_whole {
+      if making.is_link_sound {
         <p>"Set three forces, and grow a globe whose scars tell its history."</p>
       } else {
         <p class="alert warning" role="alert">"Part of this link couldn't be read."</p>

@@ -1,7 +1,9 @@
+fn link_of(query: Str) -> Link { read_link(params_of("/?{query}")) }
+
 // The entries that are kept, and whether that's all of them.
 fn kept(later: Str) -> (Text, Bool) {
-  reading = read_eras(Forces {}, later)
-  (spell_later_eras(reading.eras), reading.is_whole)
+  link = read_link([Param { name: "eras", value: later }])
+  (spell_later_eras(link.eras), link.is_sound)
 }
 
 expect kept("") == ("", true)
@@ -9,7 +11,7 @@ expect kept("2-0-0-0_24-100-12-40") == ("2-0-0-0_24-100-12-40", true)
 expect kept("9-100-1-32_5-50-2-2_12-101-0-0_15-60_20-30-0-0") == ("9-100-1-32_20-30-0-0", false)
 
 test "an entry is a start, a strain, impacts and a drift" {
-  expect read_eras(Forces { strain: 1 }, "9-65-3-12").eras.all == [
+  expect link_of("strain=1&eras=9-65-3-12").eras.all == [
     Era { start: 1, forces: Forces { strain: 1 } },
     Era { start: 9, forces: Forces { strain: 65, impacts: 3, drift: 12 } },
   ]
@@ -36,16 +38,14 @@ test "a seventh era is left out, but an entry that was left out doesn't count as
   expect kept("x_{five}") == (five, false)
 }
 
-test "any eras read back from their link" (first: Forces, later: List<Era>) {
+test "any moon reads back from its link" (seed: Seed, first: Forces, later: List<Era>) {
   var eras = Eras(first)
   for era in later.sorted_by(era => era.start) {
     if eras.can_add(era) { eras.add(era) }
   }
 
-  expect read_eras(first, spell_later_eras(eras)) == Reading { eras, is_whole: true }
+  expect read_link(params_of("{write_link(seed, eras)}")) == Link { seed, eras, is_sound: true }
 }
-
-fn link_of(query: Str) -> Link { read_link(url.parse_query(query)) }
 
 type Damage = intact | missing | empty | period | spaced | word | negative | too_large | huge
 
@@ -83,11 +83,11 @@ test "whichever number is damaged, it gets its usual value, and only a lost valu
   Forces { strain, impacts, drift } = link.eras.all[0].forces
   expect [Int(link.seed), strain, impacts, drift][..] == parts.map(part => part.1)
   expect spell_later_eras(link.eras) == "9-65-3-12"
-  expect link.is_whole == (damage is :intact | :missing | :empty)
+  expect link.is_sound == (damage is :intact | :missing | :empty)
 }
 
 test "a key that's repeated keeps its first value, and another value is warned of" {
-  for (query, repeat, is_whole) in [
+  for (query, repeat, is_sound) in [
     ("moon=77", "moon=77", true),
     ("moon=77", "moon=", true),
     ("moon=77", "moon=78", false),
@@ -96,7 +96,7 @@ test "a key that's repeated keeps its first value, and another value is warned o
     ("eras=9-65-3-12", "eras=9-65-3-12", true),
     ("eras=9-65-3-12", "eras=17-30-1-0", false),
   ] {
-    expect link_of("{query}&{repeat}") == Link { ..link_of(query), is_whole }
+    expect link_of("{query}&{repeat}") == Link { ..link_of(query), is_sound }
   }
 }
 

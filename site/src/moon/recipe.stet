@@ -9,16 +9,20 @@ pub const seed_count = 1_000_000
 
 pub type Seed = Int where 0 <= it < seed_count
 
+pub const most_strain = 100
+
 // The most that the tide stretches the ice, in parts per million.
-pub type Strain = Int where 0 <= it <= 100
+pub type Strain = Int where 0 <= it <= most_strain
 
 pub const most_impacts = 12
 
 // How many impacts there are in each age.
 pub type Impacts = Int where 0 <= it <= most_impacts
 
+pub const most_drift = 40
+
 // How far the shell turns in each age, in degrees.
-pub type Drift = Int where 0 <= it <= 40
+pub type Drift = Int where 0 <= it <= most_drift
 
 pub data Forces { strain: Strain = 75, impacts: Impacts = 4, drift: Drift = 16 }
 

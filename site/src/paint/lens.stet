@@ -1,5 +1,5 @@
 // False colors, which show how old the ground is, or how the tide is straining it.
-import ../moon/recipe { Age, last_age }
+import ../moon/recipe { Age, last_age, most_strain }
 import ../moon/sphere { Vector, latitude_of, longitude_of, point_at }
 import ../moon/tide { Tide, ice_strength }
 import ./color { Color, ramp, rgb }
@@ -38,7 +38,7 @@ pub fn age_color(age: Age) -> Color {
 pub fn strain_color(ground: Color, tide: Tide, place: Vector, blur: F64) -> Color {
   amount = tide.stretch_at(place).amount
   wash = if amount > ice_strength {
-    breaking.mix(far_past_breaking, ramp(ice_strength, 100.0, amount))
+    breaking.mix(far_past_breaking, ramp(ice_strength, F64(most_strain), amount))
   } else {
     holding * (0.6 + 0.4 * ramp(0.0, ice_strength, amount))
   }

@@ -1,5 +1,5 @@
 // The sliders and presets that set the selected era's forces.
-import ../moon/recipe { Forces, Preset, most_impacts }
+import ../moon/recipe { Forces, Preset, most_drift, most_impacts, most_strain }
 import ../moon/tide { ice_strength }
 import ../state/tuning
 
@@ -8,7 +8,7 @@ pub view ForceControls() {
 
   <Slider
     label="Tidal strain"
-    most={100}
+    most={most_strain}
     amount={forces.strain}
     reading="{forces.strain} ppm"
     hint={strain_hint(forces)}
@@ -24,7 +24,7 @@ pub view ForceControls() {
   />
   <Slider
     label="Shell drift"
-    most={40}
+    most={most_drift}
     amount={forces.drift}
     reading="{forces.drift}° per age"
     hint="Turns new ice to the tide, and shears it."
