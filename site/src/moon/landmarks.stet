@@ -1,10 +1,9 @@
 // The great craters, which the flat map names.
-import ./fate { burier_of, is_spot_buried }
 import ./history { Event }
 import ./names { short_name }
 import ./recipe { Seed }
 import ./sphere { Vector }
-import ./story { origin_now }
+import ./spots { burier_of, is_spot_buried, origin_now }
 import ./strata { carried }
 
 const most_landmarks = 8

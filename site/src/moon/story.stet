@@ -1,9 +1,8 @@
 // Puts an event into words.
-import ./fate { burier_of, is_spot_buried }
 import ./history { Event }
 import ./recipe { Recipe }
 import ./sphere { Vector, distance, latitude_of, longitude_of, radius_km, wrap_longitude }
-import ./strata { follow }
+import ./spots { burier_of, is_spot_buried, origin_now }
 import ./tide { Tide, ice_strength }
 
 fn whole(number: F64) -> Int {
@@ -39,11 +38,6 @@ pub fn birth_in_words(event: Event, recipe: Recipe) -> Text {
   strain = whole(Tide.during(recipe, event.age).stretch_at(event.origin()).amount.ceil())
   "At {place} the tide stretched the ice by {strain} ppm, past its strength of {ice_strength}. "
     + "The crack ran {km(crack.length_km())}, and its banks spread {km(crack.width_km())} apart."
-}
-
-// Where an event's origin is after all of the later events, even if it's under a crater's floor.
-pub fn origin_now(events: [Event], index: Size) -> Vector {
-  follow(events[index + 1..], events[index].origin())
 }
 
 // This is none if the event's origin is still there, within a kilometer of where it was.

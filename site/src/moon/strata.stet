@@ -4,6 +4,9 @@ import ./crack { Crack }
 import ./history { Event }
 import ./sphere { Vector }
 
+// This many neighboring points are traced back together.
+const points_per_group = 64
+
 // Where the ice at `point` was before this event, or none if this event made it.
 pub fn rewind(event: Event, point: Vector) -> Vector? {
   match event.feature {
@@ -71,10 +74,31 @@ pub fn follow(events: [Event], point: Vector) -> Vector {
   place
 }
 
+// Those of the points that are on an event's ground. It's quickest if they run along a line.
+pub fn ground_among(events: [Event], index: Size, points: [Vector]) -> List<Vector> {
+  claim identical(result, points.filter(point => youngest_over(events, point) == index))
+
+  var found = List<Vector>()
+  var done: Size = 0
+  while done < points.size {
+    invariant identical(
+      found,
+      points[..done].filter(point => youngest_over(events, point) == index),
+    )
+
+    group = points[done..min(done + points_per_group, points.size)]
+    done += group.size
+    if not passes_over(events, index, group) { continue }
+    found.append(group.filter(point => maker_of(events, point) == index))
+  }
+
+  found
+}
+
 // Whether any of these points is on an event's ground, or on younger ground that has covered or
 // split it. For points that are close together, this is much quicker than asking for each one's
 // maker, since most cracks can be passed over for all of them at once.
-pub fn passes_over(events: [Event], index: Size, points: [Vector]) -> Bool {
+fn passes_over(events: [Event], index: Size, points: [Vector]) -> Bool {
   claim result or every point in points { youngest_over(events, point) != index }
 
   var places = List<Vector>()

@@ -3,7 +3,7 @@ import random
 import ../moon/recipe { Forces, Recipe }
 import ../moon/samples { band, crater_at, equator_crack, north_by, changed_from, steady }
 import ../moon/sphere { Chart, latitude_of, longitude_of }
-import ../moon/story { origin_now }
+import ../moon/spots { origin_now }
 import ../moon/strata { maker_of }
 import ../moon/timeline { Tick, end_of }
 import ./lens { Lens }

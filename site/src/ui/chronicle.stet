@@ -1,7 +1,7 @@
 // The events of the age that's shown, or the story of the one that's chosen.
 import icons { Icon }
-import ../moon/fate { burier_of }
 import ../moon/names { event_name }
+import ../moon/spots { burier_of, origin_now }
 import ../moon/story
 import ../state/choosing
 import ../state/making
@@ -101,7 +101,7 @@ view Entry(index: Size, detail: Str) {
 
 fn visit(index: Size) {
   choosing.choose(index)
-  viewing.turn_to(story.origin_now(playback.events, index))
+  viewing.turn_to(origin_now(playback.events, index))
   Window.scroll_into_view("stage")
 }
 
