@@ -3,7 +3,8 @@ import ./cuts { crossers_of, has_cut, is_oldest_first }
 import ./history { Event, History }
 import ./recipe { Recipe }
 import ./remains { is_gone, last_relic_of }
-import ./spots { Relic }
+import ./sphere { distance, radius_km }
+import ./spots { Relic, burier_of, is_spot_buried, origin_now }
 import ./strata { rewind }
 
 // This is too slow to work out in each frame, so it covers the whole history, and a story reads the
@@ -58,4 +59,23 @@ pub fn Fate.crossers_among(self, shown: [Event]) -> List<Size> {
 pub fn Fate.wiper_among(self, shown: [Event]) -> Size? {
   Relic { until, place } = @last_relic
   if rewind(try shown.get(until), place) is none { until } else { none }
+}
+
+// The one thing that a story says has become of its scar. `by` is a crater.
+pub type Outcome = wiped_out(by: Size) | buried(by: Size) | moved(km: F64) | unmoved
+
+// `wiper` is what the scar's Fate gives for these events. A move of under a kilometer isn't told.
+pub fn outcome_of(shown: [Event], index: Size, wiper: Size?) -> Outcome {
+  // A spot that's gone is said to be buried, so a distance is given only for one that still exists.
+  claim (result is :buried(_)) == (wiper is none and is_spot_buried(shown, shown.size, index))
+  claim match result {
+    :wiped_out(crater) => wiper == crater
+    :buried(crater) => burier_of(shown, index) == crater
+    else => wiper is none
+  }
+
+  if wiper is some(crater) { return :wiped_out(crater) }
+  if burier_of(shown, index) is some(crater) { return :buried(crater) }
+  km = distance(shown[index].origin(), origin_now(shown, index)) * radius_km
+  if km < 1.0 { :unmoved } else { :moved(km) }
 }

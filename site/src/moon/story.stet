@@ -1,23 +1,23 @@
 // Puts an event into words.
+import ./fate { Outcome }
 import ./history { Event }
 import ./recipe { Recipe }
-import ./sphere { Vector, distance, latitude_of, longitude_of, radius_km, wrap_longitude }
-import ./spots { burier_of, is_spot_buried, origin_now }
+import ./sphere { Vector, latitude_of, longitude_of, wrap_longitude }
 import ./tide { Tide, ice_strength }
 
-fn whole(number: F64) -> Int {
+fn rounded(number: F64) -> Int {
   number.round().to_int() else panic("a measurement isn't a number")
 }
 
-fn km(length: F64) -> Text { "{whole(length).with_commas()} km" }
+fn km(length: F64) -> Text { "{rounded(length).with_commas()} km" }
 
 pub fn longitude_in_words(longitude: F64) -> Text {
-  east = whole(wrap_longitude(longitude))
+  east = rounded(wrap_longitude(longitude))
   if east % 180 == 0 { "{east.abs()}°" } else if east < 0 { "{-east}°W" } else { "{east}°E" }
 }
 
 fn place_in_words(place: Vector) -> Text {
-  north = whole(latitude_of(place))
+  north = rounded(latitude_of(place))
   latitude = if north < 0 { "{-north}°S" } else { "{north}°N" }
   "{latitude} {longitude_in_words(longitude_of(place))}"
 }
@@ -35,18 +35,18 @@ pub fn birth_in_words(event: Event, recipe: Recipe) -> Text {
     event.feature else return "A comet struck at {place}, and dug a bowl {size_in_words(event)}."
 
   // This is rounded up, so that a strain just past the ice's strength doesn't read as equal to it.
-  strain = whole(Tide.during(recipe, event.age).stretch_at(event.origin()).amount.ceil())
+  strain = rounded(Tide.during(recipe, event.age).stretch_at(event.origin()).amount.ceil())
   "At {place} the tide stretched the ice by {strain} ppm, past its strength of {ice_strength}. "
     + "The crack ran {km(crack.length_km())}, and its banks spread {km(crack.width_km())} apart."
 }
 
-// This is none if the event's origin is still there, within a kilometer of where it was.
-pub fn journey_in_words(events: [Event], index: Size) -> Text? {
-  // A spot that's gone is said to be buried, so a distance is given only for one that still exists.
-  claim (result == "A crater has since buried that spot.")
-    == is_spot_buried(events, events.size, index)
+pub fn outcome_in_words(outcome: Outcome) -> Text? {
+  claim (result == "A crater has since buried that spot.") == (outcome is :buried(_))
 
-  if burier_of(events, index) is not none { return "A crater has since buried that spot." }
-  moved = distance(events[index].origin(), origin_now(events, index)) * radius_km
-  if moved < 1.0 { none } else { "Younger cracks have since moved that spot {km(moved)}." }
+  match outcome {
+    :wiped_out(_) => "Nothing of it is left."
+    :buried(_) => "A crater has since buried that spot."
+    :moved(length) => "Younger cracks have since moved that spot {km(length)}."
+    :unmoved => none
+  }
 }

@@ -1,6 +1,8 @@
+import ./fate { outcome_of }
 import ./history { History }
 import ./samples { band, crater_at, north_by, steady }
 import ./sphere { point_at }
+import ./spots { origin_now }
 import ./strata { maker_of }
 import ./timeline { Tick, events_at }
 
@@ -13,6 +15,11 @@ expect birth_in_words(crater_at(point_at(5.0, 6.0)), Recipe {})
 
 expect birth_in_words(band(), Recipe {})
   .ends_with("ran 1,470 km, and its banks spread 90 km apart.")
+
+// What a story says of its spot, while some of its scar is left.
+fn journey_in_words(shown: [Event], index: Size) -> Text? {
+  outcome_in_words(outcome_of(shown, index, wiper: none))
+}
 
 test "a crater on a band's bank is moved by half of the band's width, if it's the older" {
   crater = crater_at(north_by(0.0001))

@@ -1,7 +1,8 @@
 // The events of the age that's shown, or the story of the one that's chosen.
 import icons { Icon }
+import ../moon/fate { outcome_of }
 import ../moon/names { event_name }
-import ../moon/spots { burier_of, origin_now }
+import ../moon/spots { origin_now }
 import ../moon/story
 import ../state/choosing
 import ../state/making
@@ -50,7 +51,7 @@ view Story(index: Size) {
   subject = playback.events.get(index) else return
   fate = choosing.chosen_fate else return
   crossers = fate.crossers_among(playback.events)
-  wiper = fate.wiper_among(playback.events)
+  outcome = outcome_of(playback.events, index, fate.wiper_among(playback.events))
 
   <header>
     <hgroup>
@@ -62,16 +63,12 @@ view Story(index: Size) {
     </button>
   </header>
   <p>{story.birth_in_words(subject, making.recipe)}</p>
-  if wiper is not none {
-    <p>"Nothing of it is left."</p>
-  } else if story.journey_in_words(playback.events, index) is some(journey) {
-    <p>{journey}</p>
-  }
+  if story.outcome_in_words(outcome) is some(words) { <p>{words}</p> }
   <button on.click={watch(index)}><Icon name={icons.history}/>"Watch it happen"</button>
-  if wiper is some(crater) {
-    <LaterEvents heading="Wiped out by" indexes={[crater]}/>
-  } else if burier_of(playback.events, index) is some(crater) {
-    <LaterEvents heading="Spot buried by" indexes={[crater]}/>
+  match outcome {
+    :wiped_out(crater) => <LaterEvents heading="Wiped out by" indexes={[crater]}/>
+    :buried(crater) => <LaterEvents heading="Spot buried by" indexes={[crater]}/>
+    :moved(_) | :unmoved => {}
   }
   if not crossers.is_empty() {
     <LaterEvents heading="Crossed since by" indexes={crossers}/>
