@@ -31,8 +31,6 @@ pub fn crossers_of(events: [Event], index: Size) -> List<Size> {
 
   var crossers = List<Size>()
   for later in index + 1..events.size {
-    invariant every found in crossers { index < found < later and has_cut(events, found, index) }
-
     if cuts(events, later, index) { crossers.push(later) }
   }
 

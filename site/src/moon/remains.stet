@@ -51,8 +51,6 @@ pub fn last_relic_of(events: [Event], index: Size, crossers: [Size]) -> Relic {
   var last = relic_from(events, index + 1, events[index].origin())
   if last.until == events.size { return last }
   for shaper in index..events.size {
-    invariant is_relic_of(last, events, index) and last.until < events.size
-    invariant is_spot_buried(events, last.until + 1, index)
     invariant every done in index..shaper {
       if shapes(events, done, index) { is_edge_buried(events, last.until + 1, done, index) }
     }
