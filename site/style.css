@@ -6,6 +6,8 @@
   --font-size: 14px;
   --serif: "Iowan Old Style", "Palatino Linotype", Palatino, Georgia, serif;
   --space: #04060b;
+  --backing: color-mix(in srgb, var(--space) 80%, transparent);
+  --thin-backing: color-mix(in srgb, var(--space) 70%, transparent);
   --panel: #0b1019;
   --line: #1d2735;
   --ice: #9fd6f5;
@@ -13,7 +15,7 @@
   background: var(--panel);
 }
 
-/* The frame */
+/* The page's layout */
 
 .observatory {
   display: grid;
@@ -87,7 +89,7 @@
 .key-ages { --ramp: linear-gradient(to right, #5445bf, #e65973, #ffeb66) }
 .key-strain { --ramp: linear-gradient(to right, #2e496e, #4d7ab8 40%, #ffc261 40%, #f25433) }
 
-/* The stage */
+/* The stage and its picture */
 
 .stage {
   grid-area: stage;
@@ -108,43 +110,9 @@
 }
 
 canvas { display: block; width: 100%; aspect-ratio: 2; contain: size }
-.frame .globe { height: 100cqh; aspect-ratio: auto }
-
-.stage hgroup {
-  position: absolute;
-  z-index: 1;
-  inset: auto auto 0.5rem 0.5rem;
-  padding: 0.3rem 0.6rem;
-  border-radius: 6px;
-  background: #04060bb3;
-  pointer-events: none;
-}
-
-.stage h2 { font: italic 400 2rem/1.1 var(--serif) }
-.stage hgroup p { margin: 0; color: #c3cedb; font-variant-numeric: tabular-nums }
-
-.stage [role="tablist"] {
-  position: absolute;
-  z-index: 1;
-  inset: 0.7rem auto auto 0.7rem;
-  padding-inline: 0.6rem;
-  border-radius: 6px 6px 0 0; /* The rule along the bottom would curl up a round corner. */
-  background: #04060bcc;
-}
-
-/* The name's plate would hide more of the unzoomed globe than its words do, so then each line has
-   a close-fitting one. Those hardly show unless a small window puts the globe under them. */
-.stage.unzoomed hgroup { background: none }
-
-.stage.unzoomed hgroup > *, .hint {
-  width: fit-content;
-  border-radius: 3px;
-  background: #04060bcc;
-  box-shadow: 0 0 0 2px #04060bcc;
-}
-
 .frame canvas { cursor: grab; touch-action: none; outline-offset: -2px }
 .frame canvas:active { cursor: grabbing }
+.frame .globe { height: 100cqh; aspect-ratio: auto }
 
 /* Enter picks the scar that's in this sight. */
 .frame:has(.globe:focus-visible)::after {
@@ -160,22 +128,68 @@ canvas { display: block; width: 100%; aspect-ratio: 2; contain: size }
 .frame .map, .meridians { width: min(100cqw, 200cqh - 18rem) }
 .frame .map { touch-action: pan-y }
 
-.hint, .meridians { margin: 0; font-size: 0.8rem; color: var(--muted-foreground) }
-.hint { position: absolute; inset: 0.8rem 1rem auto auto; pointer-events: none }
-.for-keys, .stage:has(.globe:focus-visible) .hint:not(.for-keys) { visibility: hidden }
-.stage.unzoomed:has(.globe:focus-visible) .for-keys { visibility: visible }
-
-.names-switch { position: absolute; inset: auto 0.3rem 0.1rem auto; padding: 0.7rem }
-
 .meridians {
   display: grid;
   grid-template-columns: 1fr 2fr 2fr 2fr 1fr;
+  margin: 0;
   padding: 0.3rem;
+  font-size: 0.8rem;
   text-align: center;
+  color: var(--muted-foreground);
 }
 
 .meridians :first-child { text-align: left }
 .meridians :last-child { text-align: right }
+
+/* The words on the stage, whose dark backings keep them readable over the globe */
+
+.stage [role="tablist"] {
+  position: absolute;
+  z-index: 1;
+  inset: 0.7rem auto auto 0.7rem;
+  padding-inline: 0.6rem;
+  border-radius: 6px 6px 0 0; /* The rule along the bottom would curl up a round corner. */
+  background: var(--backing);
+}
+
+.stage hgroup {
+  position: absolute;
+  z-index: 1;
+  inset: auto auto 0.5rem 0.5rem;
+  padding: 0.3rem 0.6rem;
+  border-radius: 6px;
+  pointer-events: none;
+}
+
+.stage h2 { font: italic 400 2rem/1.1 var(--serif) }
+.stage hgroup p { margin: 0; color: #c3cedb; font-variant-numeric: tabular-nums }
+
+/* The moon's name and counts share a backing, except beside the unzoomed globe. That would hide
+   more of it than the words do, so there each line has a close-fitting one, as a hint does. */
+.stage:not(.unzoomed) hgroup { background: var(--thin-backing) }
+
+.stage.unzoomed hgroup > *, .hint {
+  width: fit-content;
+  border-radius: 3px;
+  background: var(--backing);
+  box-shadow: 0 0 0 2px var(--backing);
+}
+
+.hint {
+  position: absolute;
+  inset: 0.8rem 1rem auto auto;
+  margin: 0;
+  font-size: 0.8rem;
+  color: var(--muted-foreground);
+  pointer-events: none;
+}
+
+/* While the keys are on the globe, their hint replaces the pointer's, until it's zoomed. */
+.hint.for-keys, .stage:has(.globe:focus-visible) .hint:not(.for-keys) { visibility: hidden }
+.stage.unzoomed:has(.globe:focus-visible) .hint.for-keys { visibility: visible }
+@media (width < 40rem) { .hint { display: none } }
+
+.names-switch { position: absolute; inset: auto 0.3rem 0.1rem auto; padding: 0.7rem }
 
 /* The time bar */
 
@@ -363,7 +377,7 @@ canvas { display: block; width: 100%; aspect-ratio: 2; contain: size }
     grid-template-areas: "masthead" "stage" "timeline" "notebook" "controls";
   }
 
-  .observatory:has(.chronicle header) .inset, .hint { display: none }
+  .observatory:has(.chronicle header) .inset { display: none }
   .names-switch { inset: 0.55rem 0 auto auto }
   .time-bar { grid-template: "key key" "track track" "play age" / auto minmax(0, 1fr); gap: 0.5rem }
 }

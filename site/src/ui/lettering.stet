@@ -66,7 +66,7 @@ pub fn labeling_of(order: Order) -> Labeling? {
   Labeling { labels, map, type_size }
 }
 
-// White with a dark outline shows on any ground.
+// White with a dark outline shows on any ground. The outline's color is --space in style.css.
 fn pen_for_names(sheet: OffscreenCanvas, type_size: F64) -> OffscreenCanvasRenderingContext2D {
   pen = pen_of(sheet)
   pen.font = "600 {type_size}px system-ui, sans-serif"
