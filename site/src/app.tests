@@ -1,5 +1,5 @@
 import test_tabs { BrowserTab, css, open_tab, wait }
-import ./driving { open_moon, point_round_handle }
+import ./driving { download, open_moon, point_round_handle }
 
 with test_tabs
 
@@ -8,6 +8,20 @@ test "the page paints a lit globe in dark space" {
   tab = open_moon()
   expect tab.color_at(css(".globe"), 250.0, 300.0).r > 100
   expect tab.color_at(css(".globe"), 5.0, 500.0).r < 30
+}
+
+test "the example in README.md runs as shown" {
+  set_time_limit(120s)
+  tab = open_tab("/?moon=77&strain=100&impacts=1&drift=32")
+  expect moon_shown(tab)[3] == "Morion 223 cracks and 24 craters"
+  tab.type("Age", "1")
+  tab.click(css(".chronicle button", showing: "Rhys Ridge"))
+  tab.type("Age", "24")
+  expect tab.is_visible("Younger cracks have since moved that spot 53 km.")
+  expect tab.texts(css(".chronicle h3")) == ["Crossed since by"]
+  expect tab.count(css(".chronicle li")) == 16
+  tab.click("Save the portrait")
+  expect download(tab).name == "morion-age-24-globe.png"
 }
 
 test "the sliders are kept in the address, and outlast a reload" {

@@ -1,7 +1,7 @@
 // Steps that the page tests share.
 import browser
 import math { tau }
-import test_tabs { BrowserTab, TestColor, becomes_true, css, open_tab, role }
+import test_tabs { BrowserTab, TestColor, TestFile, becomes_true, css, open_tab, role }
 import ./ui/lettering { Lettering }
 
 pub fn open_moon(address: Str = "/") -> BrowserTab {
@@ -110,6 +110,12 @@ pub fn point_round_handle(tab: BrowserTab, slider: Str, y: F64) {
 pub fn start_era(tab: BrowserTab, age: Int) {
   tab.click("New era")
   tab.click(role(:menuitem, "{age}"))
+}
+
+// Waits until the page has saved just that many files, and gives the last of them.
+pub fn download(tab: BrowserTab, number: Size = 1) -> TestFile {
+  expect becomes_true(30s, () => tab.downloads().size == number)
+  tab.downloads()[number - 1]
 }
 
 // This writes nothing, and the test reads its calls.

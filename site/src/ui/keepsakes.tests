@@ -1,6 +1,6 @@
-import test_tabs { BrowserTab, TestFile, becomes_true, css, open_tab, wait }
+import test_tabs { BrowserTab, css, open_tab, wait }
 import ../bitmap { Bitmap, size_of }
-import ../driving { BlankLettering, drag_stage, open_named_map, settle }
+import ../driving { BlankLettering, download, drag_stage, open_named_map, settle }
 import ../moon/samples { opening_craters, steady }
 import ../moon/timeline { end_of }
 import ../paint/projection { Camera }
@@ -9,12 +9,6 @@ import ../paint/shot { Shot, usual_sun }
 import ./lettering { Lettering }
 
 with test_tabs
-
-// Waits until the page has saved just that many files, and gives the last of them.
-fn download(tab: BrowserTab, number: Size = 1) -> TestFile {
-  expect becomes_true(30s, () => tab.downloads().size == number)
-  tab.downloads()[number - 1]
-}
 
 test "the portrait is saved once, as it was when the button was pressed" {
   set_time_limit(120s)
